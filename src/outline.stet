@@ -1,0 +1,96 @@
+// A lesson's layout: its lines, their comments, and how indentation nests their blocks.
+import unicode
+import ./problems { Problem, Refusal }
+import ./syntax { Form }
+
+// A line's text is `before`, its block if it has one, and then `after`.
+pub data Line {
+  before: Text,  // The indentation, and any byte-order mark.
+  block: Placed?,
+  after: Text,  // Trailing spaces, the comment and the line ending.
+}
+
+// A block belongs to the nearest one above it that has a smaller depth.
+pub data Placed { depth: Size, form: Form }
+
+const byte_order_mark = "\u{feff}"
+const line_ends = ascii_set("\r\n")
+
+type BadIndent {}
+
+// Fails with a Refusal that lists each line whose brackets or indentation are wrong.
+pub fn parse(text: Str) -> List<Line> {
+  var lines = List<Line>(), problems = List<Problem>(), open_indents = List<Text>()
+  for at, (content, ending) in split_lines(text) {
+    mark = if at == 0 and content.starts_with(byte_order_mark) { byte_order_mark } else { "" }
+    (indent, rest) = unicode.split_prefix_where(content[mark.size..], c => c.is_space())
+    if rest.is_empty() or rest.starts_with(syntax.comment_mark) {
+      lines.push(Line { before: mark + indent, block: none, after: rest + ending })
+      continue
+    }
+
+    {
+      depth = nest(edit open_indents, indent)
+      (form, after) = parse_block(rest)
+      block = Placed { depth, form }
+      lines.push(Line { before: mark + indent, block, after: after + ending })
+    } catch e {
+      message = match e {
+        BadIndent(_) => "the indentation doesn't line up with any block above"
+        syntax.Mistake(mistake) => mistake.message
+      }
+
+      problems.push(Problem { line: at + 1, message })
+    }
+  }
+
+  if not problems.is_empty() { fail Refusal { problems } }
+  lines
+}
+
+// Returns each line and its ending, which is LF, CR LF or CR. The last line has no ending.
+fn split_lines(text: Str) -> List<(Str, Str)> {
+  var lines = List<(Str, Str)>(), rest = text
+  while rest.find_in(line_ends) is some(end) {
+    next = end + if rest[end..].starts_with("\r\n") { 2 } else { 1 }
+    lines.push((rest[..end], rest[end..next]))
+    rest = rest[next..]
+  }
+
+  lines.push((rest, ""))
+  lines
+}
+
+// Returns the depth of the next block. `open_indents` has the indentation of the last block and of
+// those around it. They're compared as text, since a tab has no agreed width.
+fn nest(edit open_indents: List<Text>, indent: Str) -> Size {
+  if open_indents.find_last_where(open => open == indent) is some(depth) {
+    open_indents.truncate(depth + 1)
+    return depth
+  }
+
+  if open_indents.last() is some(last) and not indent.starts_with(last) { fail BadIndent {} }
+  open_indents.push(indent)
+  open_indents.size - 1
+}
+
+// The spaces before a comment belong to the learner's layout, and not to the block's words.
+fn parse_block(text: Str) -> (Form, Text) {
+  (parsed, comment) = syntax.parse(text)
+  last = parsed.arguments.size
+  (words, spaces) = unicode.split_suffix_where(parsed.words[last], c => c.is_space())
+  var form = parsed
+  form.words[last] = words
+  (form, spaces + comment)
+}
+
+pub fn print(lines: [Line]) -> Text {
+  var output = ""
+  for line in lines {
+    output.add(line.before)
+    if line.block is some(block) { block.form.print(edit output) }
+    output.add(line.after)
+  }
+
+  output
+}

@@ -1,0 +1,11 @@
+// What's wrong with a glossary or a lesson, in words for the person who has to mend it.
+
+// `line` is counted from 1.
+pub data Problem { line: Int, message: Text }
+
+// The failure for a file that can't be used. It has the problems of all its lines, in order.
+pub data Refusal { problems: List<Problem> }
+
+pub fn Refusal.at(line: Int, message: Str) -> Refusal {
+  Refusal { problems: [Problem { line, message }] }
+}
