@@ -1,0 +1,34 @@
+fn key(cell: Str) -> Key { key_of(parse(cell).words) }
+
+test "a phrase is split at its slots, and keeps the teachers' spelling" {
+  phrase = parse(` { count }-wâw  {ᑮᑿᕀ} ` + "ᑳ\u{202f}ᐃᑘ\n")
+  expect phrase == Phrase { words: ["", "-wâw  ", " ᑳ\u{202f}ᐃᑘ"], slots: ["count", "ᑮᑿᕀ"] }
+  expect phrase.text() == `{count}-wâw  {ᑮᑿᕀ} ` + "ᑳ\u{202f}ᐃᑘ"
+}
+
+test "punctuation and digits are words" {
+  text = each(`{a} / {b}`, `item # of {a}`, `10 ^ {a}`, `{a} < {b}?`, `{a}{b}`, `-{a}`, `{a}`)
+  expect parse(text).text() == text
+}
+
+test "a phrase that couldn't be read back from a lesson is refused" {
+  expect parse(each(`a {b`, `a }`, `{a{b}}`, `{a}}`)) fails Mistake.unpaired_brace
+  expect parse(`a { }`) fails Mistake.unnamed_slot
+  expect parse(`{â} {a` + "\u{302}}") fails Mistake.repeated_slot
+}
+
+test "a phrase can't use a lesson's own punctuation" {
+  expect parse(each("a (b)", "a ]", `"a"`)) fails Mistake.bracket
+  expect parse(each("a // b", "a /")) fails Mistake.slash
+  expect parse(" -10 ") fails Mistake.number
+  expect parse(each("a\nb", "a\tb", "\u{feff}a")) fails Mistake.control
+}
+
+test "spacing, slot names and the encoding of an accent don't change the key" {
+  expect key(`{a}-wâw ᑳ ᐃᑘ`) == key(`{b} -wa` + "\u{302}w   ᑳ\u{202f}ᐃᑘ")
+}
+
+test "vowel length, case, word breaks and the places of slots do change the key" {
+  other = each(`nipiy {a}`, `nīpiy {a}`, `Nîpiy {a}`, `nî piy {a}`, `{a} nîpiy`, `nîpiy {a} {b}`)
+  expect key(other) != key(`nîpiy {a}`)
+}
