@@ -1,0 +1,45 @@
+const sample: Str = embed "../examples/glossary.csv"
+const titles = "syllabics,roman,english\n"
+
+fn complaints(text: Str) -> List<Text> {
+  _ = parse(text) catch refusal {
+    return refusal.problems.map(problem => "{problem.line}: {problem.message}")
+  }
+
+  []
+}
+
+test "a phrase finds each block that has it, in its own wording only" {
+  glossary = parse(sample)
+  expect glossary.entries.size == 9
+  expect glossary.readings(:english, ["move", "steps"]) == [2]
+  expect glossary.readings(:roman, ["move", "steps"]) == []
+  expect glossary.readings(:syllabics, ["ᓇᑮ"]) == [7, 8]
+  expect not glossary.entries[6].phrases.has(:syllabics)
+}
+
+test "a spreadsheet's export is read, with its notes and empty rows" {
+  rows = "\u{feff}Roman ||English|Syllabics|\r\n|a heading|||\r\n\r\nêkwa||\"and, then\"| |\r\n"
+  glossary = parse(rows.replace("|", each(",", ";", "\t")))
+  [entry] = glossary.entries else panic("expected one entry")
+  expect entry.line == 4
+  expect entry.phrases.map((wording, phrase) => (wording, phrase.text()))
+    == [(:roman, "êkwa"), (:english, "and, then")]
+}
+
+test "the first row has to name each wording once" {
+  expect complaints(each("", "roman,english", "syllabics,roman,english,roman", "\"roman"))
+    == ["1: the first row has to name the columns syllabics, roman and english, once each"]
+}
+
+test "every row that's wrong is reported" {
+  rows = [`,{a} {b},{b} {c}`, `a,b,c`, `,b,c {a}`, `,,hello, world`, `a`, `a,b (,c`, `a,"b`]
+  expect complaints(titles + rows.join("\n")) == [
+    `2: every wording needs the same slots, but roman has {a} {b}, english has {b} {c}`,
+    `4: every wording needs the same slots, but roman has none, english has {a}`,
+    "5: this row has 4 cells, but the first row has 3",
+    "6: this row has 1 cell, but the first row has 3",
+    `7: the roman phrase can't be used: it has one of ( ) [ ] ", which lessons use for arguments`,
+    "8: a quote isn't closed",
+  ]
+}
