@@ -1,0 +1,38 @@
+// Says why a block couldn't be read or written.
+import unicode
+import ./blocks { Unreadable, Unwritable }
+import ./glossary { Entry, EntryId, Glossary, Wording }
+
+pub fn unreadable(glossary: Glossary, wording: Wording, reason: Unreadable) -> Text {
+  match reason {
+    :unknown(words) => "no {wording.name} phrase matches {quote(words)}"
+    :ambiguous(words) => ambiguous(glossary, wording, words)
+  }
+}
+
+pub fn unwritable(glossary: Glossary, wording: Wording, reason: Unwritable) -> Text {
+  match reason {
+    :missing(id) => missing(glossary, wording, id)
+    :ambiguous(id) => ambiguous(glossary, wording, glossary.entries[id].phrases[wording].words)
+  }
+}
+
+pub fn missing(glossary: Glossary, wording: Wording, id: EntryId) -> Text {
+  "there's no {wording.name} phrase for glossary {describe(glossary.entries[id], wording)}"
+}
+
+pub fn ambiguous(glossary: Glossary, wording: Wording, words: [Text]) -> Text {
+  readings = glossary.readings(wording, words).map(id => describe(glossary.entries[id], wording))
+  "the {wording.name} phrase {quote(words)} could mean glossary {readings.join(" or ")}"
+}
+
+// Names a block by its line, and by its phrases in the wordings that aren't in question.
+fn describe(entry: Entry, in_question: Wording) -> Text {
+  others = entry.phrases.filter_map((wording, phrase) => {
+    if wording == in_question { none } else { some("\"{phrase.text()}\"") }
+  })
+
+  if others.is_empty() { "line {entry.line}" } else { "line {entry.line} ({others.join(", ")})" }
+}
+
+fn quote(words: [Text]) -> Text { "\"{unicode.trim(words.join(`{}`))}\"" }

@@ -1,0 +1,52 @@
+import ./glossary_file
+
+const sample: Str = embed "../examples/glossary.csv"
+const english: Str = embed "../examples/rabbit.txt"
+
+const syllabics = """
+  // Wâpos the rabbit
+  ᒫᒋᐦᑖ
+    ((1) ᐅᐦᒋ (6) ᐃᐢᑯ ᐅᑎᓇ) ᐊᐢᑖ [ᐚᐳᐢ hops]
+    [ᐚᐳᐢ hops]ᐚᐤ ᑮᐦᑤᒼ  // repeat isn't translated here
+      (10) ᑕᐦᑯᐢᑫ
+      (2)ᐚᐤ "tânisi, start!" ᐃᑘ
+
+  """
+
+fn with_sample(from: Wording, to: Wording, lesson: Str) -> Text {
+  translate(glossary_file.parse(sample), from, to, lesson)
+}
+
+fn complaints(from: Wording, to: Wording, lesson: Str) -> List<Text> {
+  _ = with_sample(from, to, lesson) catch refusal {
+    return refusal.problems.map(problem => "{problem.line}: {problem.message}")
+  }
+
+  []
+}
+
+test "a lesson goes around all three wordings, and comes back as it was" {
+  expect with_sample(:english, :syllabics, english) == syllabics
+  expect with_sample(:roman, :english, with_sample(:syllabics, :roman, syllabics)) == english
+}
+
+test "layout is kept, and the spacing inside a phrase becomes the glossary's" {
+  expect with_sample(:english, :roman, "") == ""
+  expect with_sample(:english, :roman, "\u{feff}start \r\n \r\n\tmove(1)   steps//a\u{302} \rjump")
+    == "\u{feff}mâcihtâ \r\n \r\n\t(1) tahkoskê//a\u{302} \rkwâskohti"
+}
+
+test "every line that can't be translated is reported" {
+  expect complaints(:english, :syllabics, "start\n\n  jump\n  move ( hop (1) ) steps\n  pause") == [
+    `3: there's no syllabics phrase for glossary line 8 ("jump", "kwâskohti")`,
+    `4: no english phrase matches "hop {}"`,
+    `5: the syllabics phrase "ᓇᑮ" could mean glossary line 9 ("stop", "nakî")`
+      + ` or line 10 ("pause", "nakî")`,
+  ]
+}
+
+test "a phrase with two readings isn't guessed at, even if both would be written alike" {
+  expect complaints(:roman, :syllabics, "nakî") == [
+    `1: the roman phrase "nakî" could mean glossary line 9 ("stop", "ᓇᑮ") or line 10 ("pause", "ᓇᑮ")`,
+  ]
+}
