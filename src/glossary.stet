@@ -33,6 +33,7 @@ fn Entry.slots_agree(self) -> Bool {
 }
 
 // Every block that these words could mean, in the glossary's order.
-pub fn Glossary.readings(self, wording: Wording, words: [Text]) -> List<EntryId> {
-  @ids_by_key.get((wording, phrases.key_of(words))) else []
+pub fn Glossary.readings(self, wording: Wording, words: [Text]) -> [EntryId] {
+  ids = @ids_by_key.get((wording, phrases.key_of(words))) else return []
+  ids
 }

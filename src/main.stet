@@ -2,6 +2,7 @@
 import cli
 import io
 import printf
+import ./audit
 import ./glossary { Glossary, Wording }
 import ./glossary_file
 import ./problems { Problem, Refusal }
@@ -9,7 +10,8 @@ import ./translation
 
 // Translates block lessons between Cree syllabics, Roman spelling and English.
 type Command =
-  | translate(Translate)  // print a lesson in another wording
+  | translate(Translate)       // print a lesson in another wording
+  | check(glossary: cli.File)  // list missing translations, and phrases with two readings
 
 data Translate {
   glossary: cli.File,       // the teachers' glossary, as CSV
@@ -33,8 +35,13 @@ table Stop       | exit_code: u8 {
 
 fn main() -> u8 {
   command = cli.read<Command>("lessons") catch e { return cli.report(e) }
-  match command {
-    :translate(options) => translate(options) catch stop { return stop.exit_code }
+  {
+    match command {
+      :translate(options) => translate(options)
+      :check(file) => check(file)
+    }
+  } catch stop {
+    return stop.exit_code
   }
 
   0
@@ -54,6 +61,12 @@ fn translate(options: Translate) {
   }
 
   print(output)
+}
+
+fn check(file: cli.File) {
+  problems = audit.problems(load_glossary(file))
+  print(problems.map(problem => locate(file, problem) + "\n").join(""))
+  if not problems.is_empty() { fail Stop.found_problems }
 }
 
 fn load_glossary(file: cli.File) -> Glossary {

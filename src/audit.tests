@@ -1,0 +1,29 @@
+import ./glossary_file
+
+fn listed(rows: [Text]) -> List<Text> {
+  glossary = glossary_file.parse("syllabics,roman,english\n" + rows.join("\n"))
+  problems(glossary).map(problem => "{problem.line}: {problem.message}")
+}
+
+test "each empty cell is listed" {
+  expect listed([", ,jump", "ᓇᑮ,nakî,"]) == [
+    `2: there's no syllabics phrase for glossary line 2 ("jump")`,
+    `2: there's no roman phrase for glossary line 2 ("jump")`,
+    `3: there's no english phrase for glossary line 3 ("ᓇᑮ", "nakî")`,
+  ]
+}
+
+test "phrases that differ only in slot names, spacing or encoding are listed once, together" {
+  rows: List<Text> = [`a {x} {y},{x} â {y},d {x} {y}`, `b {x} {y},{y}â{x},e {x} {y}`]
+  expect listed(rows + [`c {p} {q},{p} a` + "\u{302}" + ` {q},f {p} {q}`]) == [
+    `2: the roman phrase "{} â {}" could mean glossary line 2 ("a {x} {y}", "d {x} {y}")`
+      + ` or line 3 ("b {x} {y}", "e {x} {y}") or line 4 ("c {p} {q}", "f {p} {q}")`,
+  ]
+}
+
+test "phrases that a lesson can tell apart aren't listed" {
+  expect listed([]) == []
+  expect listed(["a,b,c", "b,c,a"]) == []
+  expect listed(["a,nipiy,turn 90", `b {n},nîpiy {n},turn {n}`, `c {n},{n} nîpiy,turn {n} 90`])
+    == []
+}
