@@ -1,0 +1,184 @@
+// Compares the program with a plain model, on generated glossaries and lessons. The model never
+// parses anything: it starts from a tree, and spells that in each wording.
+import ./audit
+import ./glossary { Wording }
+import ./glossary_file
+import ./translation
+
+// `looks` is what a reader sees. An `own` word has the block's number added, so it's never shared.
+table Word   | spelled: Str         | looks: Str {
+  own        | "ᐃᑘ"                 | "ᐃᑘ"
+  own_suffix | "-wâw / "            | "-wâw / "
+  composed   | "kâ ᐅ"               | "kâ ᐅ"
+  decomposed | "ka\u{302}\u{202f}ᐅ" | "kâ ᐅ"
+  short      | "ka ᐅ"               | "ka ᐅ"
+}
+
+type Three = Int where 0 <= it < 3
+type Six = Int where 0 <= it < 6
+
+const orders = [[0, 1, 2], [0, 2, 1], [1, 0, 2], [1, 2, 0], [2, 0, 1], [2, 1, 0]]
+
+// A phrase is one word, which stands after `word_at` of its slots, or else last.
+data Cell { word: Word, word_at: Three, order: Six, is_spaced: Bool }
+data Row { unused_slots: Six, cells: [Cell; 3], left_empty: Wording? }
+type Rows = List<Row> where 1 <= it.size <= 5
+
+table Literal | text: Str {
+  name        | "[kâ ᐅ]"
+  odd_name    | "[ ka\u{302}  // (\" ]"
+  string      | `"a\" ] // \\"`
+  number      | "( 007.0)"
+  blank       | "()"
+}
+
+// A slot that has no block in `inner` takes its literal.
+data Node { row: Six, literals: [Literal; 3], inner: List<Node> }
+data Step { node: Node, outdent: Three, has_comment: Bool }
+type Steps = List<Step> where it.size <= 4
+
+fn slot_count(row: Row) -> Int { 3 - row.unused_slots % 4 }
+
+fn cell_of(row: Row, wording: Wording) -> Cell? {
+  if row.left_empty == wording { none } else { row.cells[Int(wording)] }
+}
+
+// The word and the slots' fillings, in the phrase's order.
+fn parts(rows: [Row], id: Int, cell: Cell, word: Str, fillings: [Text]) -> List<Text> {
+  slots = orders[cell.order].filter(slot => slot < slot_count(rows[id]))
+  var all = slots.map(slot => fillings[slot])
+  number = if cell.word is :own | :own_suffix { "{id}" } else { "" }
+  all.insert(min(cell.word_at, all.size), word + number)
+  all
+}
+
+fn spell(rows: [Row], id: Int, wording: Wording, fillings: [Text]) -> Text {
+  cell = cell_of(rows[id], wording) else return ""
+  parts(rows, id, cell, cell.word.spelled, fillings).join(if cell.is_spaced { " " } else { "" })
+}
+
+// The rows whose phrase looks like this row's, itself included.
+fn lookalikes(rows: [Row], id: Int, wording: Wording) -> List<Int> {
+  var looks = List<List<Text>?>(), found = List<Int>()
+  for at, row in rows {
+    blanks: List<Text> = ["_", "_", "_"]
+    looks.push(cell_of(row, wording).map(cell => parts(rows, at, cell, cell.word.looks, blanks)))
+  }
+
+  for at, look in looks {
+    if look is not none and look == looks[id] { found.push(at) }
+  }
+
+  found
+}
+
+fn glossary_of(rows: [Row]) -> glossary.Glossary {
+  var text = "syllabics,roman,english\n"
+  slots: List<Text> = [`{a}`, `{b}`, `{c}`]
+  for id in 0..rows.size {
+    text.add(Wording.all.map(wording => spell(rows, id, wording, slots)).join(",") + "\n")
+  }
+
+  glossary_file.parse(text)
+}
+
+fn spell_node(rows: [Row], wording: Wording, node: Node) -> Text {
+  var fillings: List<Text> = node.literals.map(literal => "{literal.text}")
+  for slot, inner in node.inner.first_items(3) {
+    fillings[slot] = "({spell_node(rows, wording, inner)})"
+  }
+
+  spell(rows, node.row % rows.size, wording, fillings)
+}
+
+// The rows of a node's block, and of all the blocks inside it.
+fn rows_used(rows: [Row], node: Node) -> List<Int> {
+  id = node.row % rows.size
+  var used: List<Int> = [id]
+  for inner in node.inner.first_items(slot_count(rows[id])) { used.extend(rows_used(rows, inner)) }
+  used
+}
+
+fn spell_lesson(rows: [Row], wording: Wording, steps: [Step]) -> Text {
+  var text = "", depth = -1
+  for step in steps {
+    depth = max(depth + 1 - step.outdent, 0)
+    text.add("  ".repeat(depth) + spell_node(rows, wording, step.node))
+    text.add(if step.has_comment { "\t// ka\u{302} ᐅ [ \" \r\n" } else { "\n" })
+  }
+
+  text
+}
+
+test "a lesson is translated there and back, unless a phrase is missing or shared" (
+  rows: Rows,
+  drawn: Steps,
+  from: Wording,
+  to: Wording,
+) {
+  // Nobody can write a block in a wording that has no phrase for it.
+  steps = drawn.filter(step => rows_used(rows, step.node).all(id => rows[id].left_empty != from))
+  source = spell_lesson(rows, from, steps)
+  glossary = glossary_of(rows)
+
+  var blocked_lines = List<Int>()
+  for at, step in steps {
+    is_blocked = rows_used(rows, step.node).any(id => {
+      lookalikes(rows, id, from) != [id] or lookalikes(rows, id, to) != [id]
+    })
+
+    if is_blocked { blocked_lines.push(at + 1) }
+  }
+
+  there = translation.translate(glossary, from, to, source) catch refusal {
+    expect refusal.problems.map(problem => problem.line) == blocked_lines
+    return
+  }
+
+  expect blocked_lines == []
+  expect there == spell_lesson(rows, to, steps)
+  expect translation.translate(glossary, to, from, there) == source
+}
+
+test "the check lists just the empty cells and the shared phrases" (rows: Rows) {
+  var expected = List<(Int, Text)>()
+  for id in 0..rows.size {
+    for wording in Wording.all {
+      alike = lookalikes(rows, id, wording)
+      if alike == [] { expected.push((id + 2, "there's no {wording.name} phrase")) }
+      if alike.size > 1 and alike[0] == id { expected.push((id + 2, "the {wording.name} phrase")) }
+    }
+  }
+
+  listed = audit.problems(glossary_of(rows))
+  expect listed.size == expected.size
+  for at, (line, start) in expected {
+    expect listed[at].line == line and listed[at].message.starts_with(start)
+  }
+}
+
+table Scrap | text: Str {
+  word      | "a"
+  digit     | "1"
+  minus     | "-"
+  space     | "\u{a0}"
+  accent    | "\u{302}"
+  slash     | "/"
+  backslash | "\\"
+  open      | "("
+  quote     | "\"\""
+  break     | "\r"
+  mark      | "\u{feff}"
+}
+
+test "any phrase that the glossary accepts can be read back" (left: List<Scrap>, right: Scrap?) {
+  before = left.first_items(3).map(scrap => scrap.text).join("")
+  after = right?.text else ""
+  table_text = "english,roman,syllabics\nf \{x},\"{before}\{x}{after}\",\ng,\"{after}{before}\","
+  glossary = glossary_file.parse(table_text) catch _ { return }
+  if glossary.entries[1].phrases.has(:roman) {
+    lesson = "g// a\n f (f (g))// b\n f \"c\"\nf (1)\nf ()"
+    there = translation.translate(glossary, :english, :roman, lesson)
+    expect translation.translate(glossary, :roman, :english, there) == lesson
+  }
+}
