@@ -36,6 +36,6 @@ fn findings(glossary: Glossary) -> List<Finding> {
 // A phrase that several blocks share is found once, at the first of them.
 fn gap_at(glossary: Glossary, entry: EntryId, wording: Wording) -> Gap? {
   phrase = glossary.entries[entry].phrases.get(wording) else return :missing
-  readings = glossary.readings(wording, phrase.words)
+  readings = glossary.readings(wording, phrase.key)
   if readings.size > 1 and readings[0] == entry { :ambiguous } else { none }
 }

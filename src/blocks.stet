@@ -1,5 +1,6 @@
 // A block apart from any wording, and how it's read from one wording and written in another.
 import ./glossary { EntryId, Glossary, Wording }
+import ./phrases
 import ./syntax { Argument, Form }
 
 // Arguments are held by their slots' names, so a block has no word order.
@@ -12,7 +13,7 @@ pub type Unwritable = missing(EntryId) | ambiguous(EntryId)
 
 // Fails with Unreadable unless the form, and each form inside it, matches exactly one phrase.
 pub fn read(glossary: Glossary, wording: Wording, form: Form) -> Block {
-  readings = glossary.readings(wording, form.words)
+  readings = glossary.readings(wording, phrases.key_of(form.words))
   if readings.is_empty() { fail Unreadable.unknown(form.words) }
   [entry] = readings else fail Unreadable.ambiguous(form.words)
 
@@ -31,7 +32,7 @@ pub fn read(glossary: Glossary, wording: Wording, form: Form) -> Block {
 pub fn write(glossary: Glossary, wording: Wording, block: Block) -> Form {
   entry = block.entry
   phrase = glossary.entries[entry].phrases.get(wording) else fail Unwritable.missing(entry)
-  if glossary.readings(wording, phrase.words).size > 1 { fail Unwritable.ambiguous(entry) }
+  if glossary.readings(wording, phrase.key).size > 1 { fail Unwritable.ambiguous(entry) }
 
   var arguments = List<Argument>()
   for slot in phrase.slots {

@@ -2,6 +2,7 @@
 import unicode
 import ./blocks { Unreadable, Unwritable }
 import ./glossary { Entry, EntryId, Glossary, Wording }
+import ./phrases
 
 pub fn unreadable(glossary: Glossary, wording: Wording, reason: Unreadable) -> Text {
   match reason {
@@ -22,7 +23,8 @@ pub fn missing(glossary: Glossary, wording: Wording, id: EntryId) -> Text {
 }
 
 pub fn ambiguous(glossary: Glossary, wording: Wording, words: [Text]) -> Text {
-  readings = glossary.readings(wording, words).map(id => describe(glossary.entries[id], wording))
+  ids = glossary.readings(wording, phrases.key_of(words))
+  readings = ids.map(id => describe(glossary.entries[id], wording))
   "the {wording.name} phrase {quote(words)} could mean glossary {readings.join(" or ")}"
 }
 

@@ -3,7 +3,15 @@ import unicode
 import ./syntax
 
 // `words` has the text before each slot, and then that after the last, as the teachers spelled it.
-pub data Phrase { words: List<Text>, slots: List<Text> } where words.size == slots.size + 1
+pub type Phrase {
+  pub readonly words: List<Text>,
+  pub readonly slots: List<Text>,
+  pub readonly key: Key,
+} where words.size == slots.size + 1
+  claim @key == key_of(@words)
+  claim every i in 0..@slots.size {
+    every j in 0..i { @slots[j] != @slots[i] }
+  }
 
 pub table Mistake | message: Str {
   unpaired_brace  | "its braces don't pair up"
@@ -31,7 +39,7 @@ pub fn parse(cell: Str) -> Phrase {
     if before.has('}') { fail Mistake.unpaired_brace }
     words.push(before)
 
-    inside = opened else return Phrase { words, slots }
+    inside = opened else return Phrase { words, slots, key: key_of(words) }
     (name, some(after)) = inside.cut('}') else fail Mistake.unpaired_brace
     if name.has('{') { fail Mistake.unpaired_brace }
 
@@ -54,7 +62,11 @@ pub fn Phrase.text(self) -> Text {
 // in a lesson matches the phrases that have its key.
 pub type Key = List<Text>
 
-pub fn key_of(words: [Text]) -> Key { words.map(part => normalize(part)) }
+pub fn key_of(words: [Text]) -> Key {
+  claim result.size == words.size
+
+  words.map(part => normalize(part))
+}
 
 // Keyboards differ in whether â is one character or two, and in the width of the spaces between
 // syllabics. Accents and case are kept, since they can tell two words apart.

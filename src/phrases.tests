@@ -1,8 +1,8 @@
-fn key(cell: Str) -> Key { key_of(parse(cell).words) }
+fn key(cell: Str) -> Key { parse(cell).key }
 
 test "a phrase is split at its slots, and keeps the teachers' spelling" {
   phrase = parse(` { count }-wâw  {ᑮᑿᕀ} ` + "ᑳ\u{202f}ᐃᑘ\n")
-  expect phrase == Phrase { words: ["", "-wâw  ", " ᑳ\u{202f}ᐃᑘ"], slots: ["count", "ᑮᑿᕀ"] }
+  expect phrase.words == ["", "-wâw  ", " ᑳ\u{202f}ᐃᑘ"] and phrase.slots == ["count", "ᑮᑿᕀ"]
   expect phrase.text() == `{count}-wâw  {ᑮᑿᕀ} ` + "ᑳ\u{202f}ᐃᑘ"
 }
 
