@@ -35,6 +35,12 @@ pub spec fn matches(entries: [Entry], id: Int, wording: Wording, key: Key) -> Bo
   0 <= id < entries.size and entries[id].phrases.get(wording) is some(phrase) and phrase.key == key
 }
 
+pub spec fn is_only_match(entries: [Entry], id: Int, wording: Wording, key: Key) -> Bool {
+  matches(entries, id, wording, key) and every other in 0..entries.size {
+    if matches(entries, other, wording, key) { other == id }
+  }
+}
+
 pub spec fn lists_matches(ids: [EntryId], entries: [Entry], wording: Wording, key: Key) -> Bool {
   (every id in ids { matches(entries, id, wording, key) })
     and (every id in 0..entries.size {

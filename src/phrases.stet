@@ -8,7 +8,7 @@ pub type Phrase {
   pub readonly slots: List<Text>,
   pub readonly key: Key,
 } where words.size == slots.size + 1
-  claim @key == key_of(@words)
+  claim known_key(@words) == @key and @key.size == @words.size
   claim every i in 0..@slots.size {
     every j in 0..i { @slots[j] != @slots[i] }
   }
@@ -67,6 +67,10 @@ pub fn key_of(words: [Text]) -> Key {
 
   words.map(part => normalize(part))
 }
+
+// `key_of`, for proofs about trees. They can't assume that a call returns, and read one that
+// doesn't as none.
+pub fn known_key(words: [Text]) -> Key? { key_of(words) }
 
 // Keyboards differ in whether â is one character or two, and in the width of the spaces between
 // syllabics. Accents and case are kept, since they can tell two words apart.
