@@ -1,14 +1,50 @@
 // Translates a whole lesson.
-import ./blocks { Unreadable, Unwritable }
+import ./blocks { Block, Unreadable, Unwritable }
 import ./glossary { Glossary, Wording }
 import ./messages
 import ./outline { Line, Placed }
 import ./problems { Problem, Refusal }
 
+// Whether `target` has the same layout and comment as `source`, and the same block at the same
+// depth in the teachers' words.
+pub spec fn is_translation(
+  glossary: Glossary,
+  from: Wording,
+  to: Wording,
+  source: Line,
+  target: Line,
+) -> Bool {
+  source.before == target.before
+    and source.after == target.after
+    and match (source.block, target.block) {
+      (none, none) => true
+      (some(a), some(b)) => a.depth == b.depth
+        and blocks.is_teachers_wording(glossary, to, b.form)
+        and any block: Block {
+          blocks.means(glossary, from, a.form, block) and blocks.means(glossary, to, b.form, block)
+        }
+      else => false
+    }
+}
+
 // Fails with a Refusal that lists each line that can't be translated.
 pub fn translate(glossary: Glossary, from: Wording, to: Wording, lesson: Str) -> Text {
+  claim if succeeds {
+    outline.parse(lesson) returns source
+      and outline.parse(result) returns target
+      and source.size == target.size
+      and every at in 0..source.size { is_translation(glossary, from, to, source[at], target[at]) }
+  }
+
   var translated = List<Line>(), problems = List<Problem>()
-  for at, line in outline.parse(lesson) {
+  lines = outline.parse(lesson)
+  for at, line in lines {
+    invariant if problems.is_empty() {
+      translated.size == at and every done in 0..at {
+        is_translation(glossary, from, to, lines[done], translated[done])
+      }
+    }
+
     translated.push(translate_line(glossary, from, to, line)) catch e {
       message = match e {
         Unreadable(reason) => messages.unreadable(glossary, from, reason)
@@ -29,6 +65,8 @@ pub fn translate(glossary: Glossary, from: Wording, to: Wording, lesson: Str) ->
 }
 
 fn translate_line(glossary: Glossary, from: Wording, to: Wording, line: Line) -> Line {
+  claim if succeeds { is_translation(glossary, from, to, line, result) }
+
   placed = line.block else return line
   form = blocks.write(glossary, to, blocks.read(glossary, from, placed.form))
   Line { ..line, block: Placed { depth: placed.depth, form } }
