@@ -2,11 +2,15 @@
 import unicode
 import ./blocks { Unreadable, Unwritable }
 import ./glossary { Entry, EntryId, Glossary, Wording }
+import ./hints { Hints }
 import ./phrases
 
-pub fn unreadable(glossary: Glossary, wording: Wording, reason: Unreadable) -> Text {
+pub fn unreadable(glossary: Glossary, hints: Hints, wording: Wording, reason: Unreadable) -> Text {
   match reason {
-    :unknown(words) => "no {wording.name} phrase matches {quote(words)}"
+    :unknown(words) => {
+      message = "no {wording.name} phrase matches {quote(words)}"
+      if hints.suggest(wording, words) is some(hint) { "{message}. {hint}" } else { message }
+    }
     :ambiguous(words) => ambiguous(glossary, wording, words)
   }
 }

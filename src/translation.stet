@@ -1,6 +1,7 @@
 // Translates a whole lesson.
 import ./blocks { Block, Unreadable, Unwritable }
 import ./glossary { Glossary, Wording }
+import ./hints { Hints }
 import ./messages
 import ./outline { Line, Placed }
 import ./problems { Problem, Refusal }
@@ -38,6 +39,7 @@ pub fn translate(glossary: Glossary, from: Wording, to: Wording, lesson: Str) ->
 
   var translated = List<Line>(), problems = List<Problem>()
   lines = outline.parse(lesson)
+  hints = Hints.new(glossary)
   for at, line in lines {
     invariant if problems.is_empty() {
       translated.size == at and every done in 0..at {
@@ -47,7 +49,7 @@ pub fn translate(glossary: Glossary, from: Wording, to: Wording, lesson: Str) ->
 
     translated.push(translate_line(glossary, from, to, line)) catch e {
       message = match e {
-        Unreadable(reason) => messages.unreadable(glossary, from, reason)
+        Unreadable(reason) => messages.unreadable(glossary, hints, from, reason)
         Unwritable(reason) => messages.unwritable(glossary, to, reason)
       }
 

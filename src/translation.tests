@@ -50,3 +50,8 @@ test "a phrase with two readings isn't guessed at, even if both would be written
     `1: the roman phrase "nakî" could mean glossary line 9 ("stop", "ᓇᑮ") or line 10 ("pause", "ᓇᑮ")`,
   ]
 }
+
+test "a near miss is suggested, and never translated" {
+  expect complaints(:roman, :english, "macihta")
+    == [`1: no roman phrase matches "macihta". Did you mean the roman phrase "mâcihtâ"?`]
+}

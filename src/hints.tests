@@ -1,0 +1,21 @@
+import ./glossary_file
+import ./syntax
+
+fn hint(wording: Wording, line: Str) -> Text? {
+  rows = "english,roman,syllabics\nrepeat \{n} times,\{n}-wâw kîhtwâm,\nmina,mîna,ᒦᓇ"
+  Hints.new(glossary_file.parse(rows)).suggest(wording, syntax.parse(line).0.words)
+}
+
+test "a slip in accents, case, spaces or hyphens gets the teachers' spelling" {
+  line = each("(2)-wāw kīhtwām", "(2)-waw Kihtwam", "(2) wâw kîht wâm")
+  expect hint(:roman, line) == `Did you mean the roman phrase "{n}-wâw kîhtwâm"?`
+}
+
+test hint {
+  :english, "ᒦᓇ"             => `Did you mean the syllabics phrase "ᒦᓇ"?`
+  :english, "Mina"           => `Did you mean the english phrase "mina"?`
+  :roman, "Mina"             => `Did you mean the roman phrase "mîna"?`
+  :english, "repeat 2 times" => "A number goes in parentheses, as in (10)."
+  :english, "repeat times"   => none
+  :syllabics, "ᒥᓇ"           => none
+}
