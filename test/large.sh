@@ -1,0 +1,51 @@
+#!/bin/sh
+# Runs the built program, $PROGRAM, on input far larger and deeper than a class would write.
+set -eu
+
+there_and_back() {
+  "$PROGRAM" translate glossary.csv "$1" --from english --to syllabics > there
+  "$PROGRAM" translate glossary.csv there --from syllabics --to english > back
+  cmp "$1" back
+}
+
+# 10,000 blocks, and a lesson of 100,000 lines that uses them all.
+awk 'BEGIN {
+  print "english,roman,syllabics"
+  for (i = 0; i < 10000; i++)
+    printf "do%d {a} to {b},{b} itôta%d {a},{b} ᐃᑑᑕ%d {a}\n", i, i, i
+}' > glossary.csv
+awk 'BEGIN {
+  for (i = 0; i < 100000; i++)
+    printf "%s", substr("          ", 1, i % 10) "do" i % 10000 " [ᐚᐳᐢ] to (do7 (" i ") to \"â\") // do\n"
+}' > long
+"$PROGRAM" check glossary.csv
+there_and_back long
+test "$(tail -n 1 there)" = '         ("â" ᐃᑑᑕ7 (99999)) ᐃᑑᑕ9999 [ᐚᐳᐢ] // do'
+
+# Every line is refused in the wrong wording, and each is reported.
+code=0
+"$PROGRAM" translate glossary.csv long --from roman --to english 2> errors || code=$?
+test "$code" = 1
+test "$(grep -c 'Did you mean the english phrase' errors)" = 100000
+
+# Indentation has no limit.
+awk 'BEGIN { for (i = 0; i < 3000; i++) { print indent "do1 () to ()"; indent = indent " " } }' > stairs
+there_and_back stairs
+
+# The deepest parentheses that are allowed fit on the stack, and deeper ones are refused.
+nested() {
+  awk -v depth="$1" 'BEGIN {
+    for (i = 1; i < depth; i++) printf "do1 [a] to ("
+    printf "do2 (1) to (2)"
+    for (i = 1; i < depth; i++) printf ")"
+  }'
+}
+
+nested 1000 > deep
+there_and_back deep
+
+nested 100000 > too_deep
+code=0
+"$PROGRAM" translate glossary.csv too_deep --from english --to roman 2> errors || code=$?
+test "$code" = 1
+grep -q 'nested too deeply' errors
