@@ -39,10 +39,6 @@ fn findings(glossary: Glossary) -> List<Finding> {
 
   var found = List<Finding>()
   for entry in 0..glossary.entries.size {
-    invariant every finding: Finding {
-      found.has(finding) == (finding.entry < entry and is_real(glossary, finding))
-    }
-
     for at, wording in Wording.all {
       invariant every finding: Finding {
         is_done = finding.entry < entry or (finding.entry == entry and Int(finding.wording) < at)
