@@ -21,3 +21,25 @@
 5. A phrase that could be read in two ways is never guessed at, and never written into my lesson.
 6. Checking a glossary lists every missing translation and every phrase that could be read in two
    ways, and nothing else.
+
+## Other rules
+- Two phrases could be read in two ways if they have the same words, with slots in the same places,
+  in the same wording. Slot names don't tell them apart, and two identical rows count too.
+- A gap in the glossary only stops the lessons that need it, but a malformed row stops every command.
+- A phrase can't contain `( ) [ ] "`, `//` or a control character, end with `/`, be only a number,
+  or use a slot twice, since it couldn't be read back from a lesson.
+- A glossary's cells may be separated by commas, semicolons or tabs. Every row has as many cells as
+  the first, and a row with no phrases is skipped.
+- Any block may go in any slot, and may have blocks indented below it. The program doesn't judge
+  whether a lesson makes sense.
+- Spacing inside a phrase becomes the glossary's. Indentation, blank lines, trailing spaces, line
+  endings (LF, CR LF or CR) and a byte-order mark are kept.
+- A block's indentation has to extend that of the block above it, or equal that of one around it.
+  A tab never equals spaces. A line with only a comment may be indented anyhow.
+- A name ends at the first `]`. No argument runs over a line break.
+- Blocks on one line nest at most 1,000 deep, so that deeper input is refused and doesn't overflow
+  the stack. Indentation has no limit.
+- A refused lesson gets one message for each line that's wrong. Mistakes in brackets and indentation
+  are reported first, and phrases once those are mended.
+- An unknown phrase gets a hint if it matches one apart from accents, case, spaces and hyphens, or in
+  another wording. A hint is never applied.
