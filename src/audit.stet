@@ -8,16 +8,29 @@ type Gap = missing | ambiguous
 
 // Lists each missing translation, and each phrase that has several readings, in the file's order.
 pub fn problems(glossary: Glossary) -> List<Problem> {
-  findings(glossary).map(finding => {
-    entry = glossary.entries[finding.entry]
-    wording = finding.wording
-    message = match finding.gap {
-      :missing => messages.missing(glossary, wording, finding.entry)
-      :ambiguous => messages.ambiguous(glossary, wording, entry.phrases[wording].words)
-    }
+  claim any found: List<Finding> {
+    is_full_list(glossary, found)
+      and result.size == found.size
+      and every at in 0..found.size { reports(glossary, result[at], found[at]) }
+  }
 
-    Problem { line: entry.line, message }
-  })
+  findings(glossary).map(finding => problem_for(glossary, finding))
+}
+
+// Whether `found` has every real finding and no other, once each, by entry and then by wording.
+spec fn is_full_list(glossary: Glossary, found: [Finding]) -> Bool {
+  (every finding: Finding { found.has(finding) == is_real(glossary, finding) })
+    and is_in_order(found)
+}
+
+spec fn is_in_order(found: [Finding]) -> Bool {
+  every i in 0..found.size {
+    every j in 0..i { is_before(found[j], found[i].entry, Int(found[i].wording)) }
+  }
+}
+
+spec fn is_before(finding: Finding, entry: Int, wording: Int) -> Bool {
+  finding.entry < entry or (finding.entry == entry and Int(finding.wording) < wording)
 }
 
 // A phrase that several blocks share counts once, at the first of them.
@@ -34,15 +47,39 @@ spec fn is_real(glossary: Glossary, finding: Finding) -> Bool {
   }
 }
 
+// Whether the problem has the finding's line, and the message for its kind of gap and its wording.
+spec fn reports(glossary: Glossary, problem: Problem, finding: Finding) -> Bool {
+  entry = glossary.entries.get(finding.entry) else return false
+  problem.line == entry.line and match (finding.gap, entry.phrases.get(finding.wording)) {
+    (:missing, _) => problem.message == messages.missing(glossary, finding.wording, finding.entry)
+    (:ambiguous, some(phrase)) =>
+      problem.message == messages.ambiguous(glossary, finding.wording, phrase.words)
+    else => false
+  }
+}
+
+fn problem_for(glossary: Glossary, finding: Finding) -> Problem {
+  claim reports(glossary, result, finding)
+
+  entry = glossary.entries[finding.entry]
+  wording = finding.wording
+  message = match finding.gap {
+    :missing => messages.missing(glossary, wording, finding.entry)
+    :ambiguous => messages.ambiguous(glossary, wording, entry.phrases[wording].words)
+  }
+
+  Problem { line: entry.line, message }
+}
+
 fn findings(glossary: Glossary) -> List<Finding> {
-  claim every finding: Finding { result.has(finding) == is_real(glossary, finding) }
+  claim is_full_list(glossary, result)
 
   var found = List<Finding>()
   for entry in 0..glossary.entries.size {
     for at, wording in Wording.all {
+      invariant is_in_order(found)
       invariant every finding: Finding {
-        is_done = finding.entry < entry or (finding.entry == entry and Int(finding.wording) < at)
-        found.has(finding) == (is_done and is_real(glossary, finding))
+        found.has(finding) == (is_before(finding, entry, at) and is_real(glossary, finding))
       }
 
       if gap_at(glossary, entry, wording) is some(gap) {
