@@ -18,10 +18,23 @@ const line_ends = ascii_set("\r\n")
 
 type BadIndent {}
 
+// A lesson's characters, in the order that they're written.
+pub spec fn text_of(lines: [Line]) -> [u8] { lines.flat_map(line => line_text(line)) }
+
+pub spec fn line_text(line: Line) -> [u8] {
+  block = line.block else return line.before.bytes + line.after.bytes
+  line.before.bytes + syntax.text_of(block.form) + line.after.bytes
+}
+
 // Fails with a Refusal that lists each line whose brackets or indentation are wrong.
 pub fn parse(text: Str) -> List<Line> {
+  claim if succeeds { text_of(result) == text.bytes }
+
   var lines = List<Line>(), problems = List<Problem>(), open_indents = List<Text>()
-  for at, (content, ending) in split_lines(text) {
+  split = split_lines(text)
+  for at, (content, ending) in split {
+    invariant if problems.is_empty() { text_of(lines) == rejoined(split[..at]) }
+
     mark = if at == 0 and content.starts_with(byte_order_mark) { byte_order_mark } else { "" }
     (indent, rest) = unicode.split_prefix_where(content[mark.size..], c => c.is_space())
     if rest.is_empty() or rest.starts_with(syntax.comment_mark) {
@@ -48,10 +61,18 @@ pub fn parse(text: Str) -> List<Line> {
   lines
 }
 
+spec fn rejoined(lines: [(Str, Str)]) -> [u8] {
+  lines.flat_map(((content, ending)) => content.bytes + ending.bytes)
+}
+
 // Returns each line and its ending, which is LF, CR LF or CR. The last line has no ending.
 fn split_lines(text: Str) -> List<(Str, Str)> {
+  claim rejoined(result) == text.bytes
+
   var lines = List<(Str, Str)>(), rest = text
   while rest.find_in(line_ends) is some(end) {
+    invariant rejoined(lines) + rest.bytes == text.bytes
+
     next = end + if rest[end..].starts_with("\r\n") { 2 } else { 1 }
     lines.push((rest[..end], rest[end..next]))
     rest = rest[next..]
@@ -76,6 +97,8 @@ fn nest(edit open_indents: List<Text>, indent: Str) -> Size {
 
 // The spaces before a comment belong to the learner's layout, and not to the block's words.
 fn parse_block(text: Str) -> (Form, Text) {
+  claim if succeeds { syntax.text_of(result.0) + result.1.bytes == text.bytes }
+
   (parsed, comment) = syntax.parse(text)
   last = parsed.arguments.size
   (words, spaces) = unicode.split_suffix_where(parsed.words[last], c => c.is_space())
@@ -85,6 +108,8 @@ fn parse_block(text: Str) -> (Form, Text) {
 }
 
 pub fn print(lines: [Line]) -> Text {
+  claim result.bytes == text_of(lines)
+
   var output = ""
   for line in lines {
     output.add(line.before)

@@ -33,6 +33,8 @@ pub fn translate(glossary: Glossary, from: Wording, to: Wording, lesson: Str) ->
   claim if succeeds {
     outline.parse(lesson) returns source
       and outline.parse(result) returns target
+      and outline.text_of(source) == lesson.bytes
+      and outline.text_of(target) == result.bytes
       and source.size == target.size
       and every at in 0..source.size { is_translation(glossary, from, to, source[at], target[at]) }
   }
