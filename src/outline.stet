@@ -26,17 +26,46 @@ pub spec fn line_text(line: Line) -> [u8] {
   line.before.bytes + syntax.text_of(block.form) + line.after.bytes
 }
 
+// Whether the line's names, strings and comment are all kept apart from its block's words. None of
+// them starts in `before`, and a comment's two slashes aren't split between the block and `after`.
+pub spec fn is_well_split(line: Line) -> Bool {
+  (every byte in line.before.bytes { byte is not '!'..='~' })
+    and if line.block is some(block) {
+      syntax.is_well_split(block.form) and not syntax.splits_comment(block.form.words, line.after)
+    }
+}
+
+spec fn ends_with_break(line: Line) -> Bool { line.after.bytes.last() is some('\r' | '\n') }
+
+// Whether the only line break, if there is one, is at the end.
+spec fn is_one_line(text: [u8]) -> Bool {
+  every at in 0..text.size - 1 { text[at] is not '\r' | '\n' or text[at..] == "\r\n".bytes }
+}
+
 // Fails with a Refusal that lists each line whose brackets or indentation are wrong.
 pub fn parse(text: Str) -> List<Line> {
   claim if succeeds { text_of(result) == text.bytes }
+  claim if succeeds {
+    every at, line in result {
+      is_well_split(line)
+        and is_one_line(line_text(line))
+        and (ends_with_break(line) or at == result.size - 1)
+    }
+  }
 
   var lines = List<Line>(), problems = List<Problem>(), open_indents = List<Text>()
   split = split_lines(text)
   for at, (content, ending) in split {
     invariant if problems.is_empty() { text_of(lines) == rejoined(split[..at]) }
+    invariant every line in lines { is_well_split(line) }
+    invariant every line in lines { is_one_line(line_text(line)) }
+    invariant if problems.is_empty() {
+      lines.size == at and every done in 0..min(at, split.size - 1) { ends_with_break(lines[done]) }
+    }
 
     mark = if at == 0 and content.starts_with(byte_order_mark) { byte_order_mark } else { "" }
-    (indent, rest) = unicode.split_prefix_where(content[mark.size..], c => c.is_space())
+    (indent, rest) = split_indent(content[mark.size..])
+    prove is_one_line(content.bytes + ending.bytes)
     if rest.is_empty() or rest.starts_with(syntax.comment_mark) {
       lines.push(Line { before: mark + indent, block: none, after: rest + ending })
       continue
@@ -68,6 +97,10 @@ spec fn rejoined(lines: [(Str, Str)]) -> [u8] {
 // Returns each line and its ending, which is LF, CR LF or CR. The last line has no ending.
 fn split_lines(text: Str) -> List<(Str, Str)> {
   claim rejoined(result) == text.bytes
+  claim every at, (content, ending) in result {
+    (every byte in content.bytes { byte is not '\r' | '\n' })
+      and if at == result.size - 1 { ending == "" } else { ending is "\n" | "\r\n" | "\r" }
+  }
 
   var lines = List<(Str, Str)>(), rest = text
   while rest.find_in(line_ends) is some(end) {
@@ -80,6 +113,13 @@ fn split_lines(text: Str) -> List<(Str, Str)> {
 
   lines.push((rest, ""))
   lines
+}
+
+fn split_indent(text: Str) -> (Str, Str) {
+  claim result.0.bytes + result.1.bytes == text.bytes
+  claim every byte in result.0.bytes { byte <= ' ' or byte >= 128 }
+
+  unicode.split_prefix_where(text, c => c.is_space())
 }
 
 // Returns the depth of the next block. `open_indents` has the indentation of the last block and of
@@ -98,6 +138,9 @@ fn nest(edit open_indents: List<Text>, indent: Str) -> Size {
 // The spaces before a comment belong to the learner's layout, and not to the block's words.
 fn parse_block(text: Str) -> (Form, Text) {
   claim if succeeds { syntax.text_of(result.0) + result.1.bytes == text.bytes }
+  claim if succeeds {
+    syntax.is_well_split(result.0) and not syntax.splits_comment(result.0.words, result.1)
+  }
 
   (parsed, comment) = syntax.parse(text)
   last = parsed.arguments.size

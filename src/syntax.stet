@@ -42,9 +42,63 @@ pub spec fn text_before(words: [Text], arguments: [Argument], count: Int) -> [u8
   }
 }
 
+// Whether each name, string and number is whole in a literal, with none of it among the words, and
+// no literal has anything else. That goes for each form inside this one too.
+pub spec fn is_well_split(form: Form) -> Bool {
+  (every words in form.words { is_only_words(words) })
+    and every argument in form.arguments { is_argument(argument) }
+}
+
+spec fn is_argument(argument: Argument) -> Bool {
+  match argument {
+    :literal(text) => is_literal(text)
+    :nested(inner) => is_well_split(inner)
+  }
+}
+
+// Nothing here could start or end an argument, or start a comment.
+pub spec fn is_only_words(text: [u8]) -> Bool {
+  every at in 0..text.size {
+    text[at] is not '(' | ')' | '[' | ']' | '"'
+      and not (at > 0 and text[at - 1] == '/' and text[at] == '/')
+  }
+}
+
+// Whether the last words would end with the first slash of a comment.
+pub spec fn splits_comment(words: [Text], rest: [u8]) -> Bool {
+  words.last() is some(last) and last.ends_with("/") and rest.starts_with("/")
+}
+
+// A name ends at its first ], and a string at its first quote that has no backslash to escape it.
+spec fn is_literal(text: Str) -> Bool {
+  last = text.size - 1
+  last > 0 and match text[0] {
+    '[' => every at in 1..=last { (text[at] == ']') == (at == last) }
+    '"' => every at in 1..=last { is_closing_quote(text, at) == (at == last) }
+    '(' => text[last] == ')' and every byte in unicode.trim(text[1..last]).bytes {
+      byte is '0'..='9' | '.' | ',' | '+' | '-'
+    }
+    else => false
+  }
+}
+
+spec fn is_closing_quote(text: [u8], at: Int) -> Bool {
+  0 <= at < text.size and text[at] == '"' and not ends_in_escape(text[..at])
+}
+
+// Whether the text ends with an odd number of backslashes.
+spec fn ends_in_escape(text: [u8]) -> Bool {
+  text.last() == '\\' and not ends_in_escape(text[..text.size - 1])
+}
+
 // Reads the block that a line starts with. Also returns the rest, which is empty or a comment.
 pub fn parse(line: Str) -> (Form, Str) {
   claim if succeeds { text_of(result.0) + result.1.bytes == line.bytes }
+  claim if succeeds {
+    is_well_split(result.0) and not splits_comment(result.0.words, result.1)
+  }
+
+  claim if succeeds { result.1.is_empty() or result.1.starts_with("//") }
 
   var input = scan.new(line)
   form = parse_form(edit input) catch TooDeep {} { fail Mistake.too_deep }
@@ -63,6 +117,9 @@ fn parse_form(edit input: scan.Scanner) -> Form {
   proved require is_reading(input, input.text)
   claim if succeeds { is_reading(input, old input.text) }
   claim if succeeds { text_of(result) + input.rest.bytes == (old input.rest).bytes }
+  claim if succeeds { is_well_split(result) and is_after_words(input.rest) }
+  claim if succeeds { not splits_comment(result.words, input.rest) }
+  claim if succeeds { input.rest.is_empty() or input.rest[0] is ')' | '/' }
 
   var words: List<Text> = [eat_words(edit input)], arguments = List<Argument>()
   while input.peek_byte() is some(next) and next is not ')' | '/' {
@@ -71,6 +128,9 @@ fn parse_form(edit input: scan.Scanner) -> Form {
     spec done = text_before(words, arguments, arguments.size) + words[arguments.size].bytes
 
     invariant done + input.rest.bytes == (old input.rest).bytes
+    invariant is_after_words(input.rest) and every part in words { is_only_words(part) }
+    invariant not splits_comment(words, input.rest)
+    invariant every argument in arguments { is_argument(argument) }
 
     start = input.offset()
     if eat_literal(edit input) {
@@ -88,14 +148,24 @@ fn parse_form(edit input: scan.Scanner) -> Form {
   Form { words, arguments }
 }
 
+spec fn is_after_words(rest: Str) -> Bool {
+  rest.is_empty() or rest.starts_with("//") or rest[0] is '(' | ')' | '[' | ']' | '"'
+}
+
 // Stops at a bracket, a quote, a comment or the end of the line. A single slash is a word.
 fn eat_words(edit input: scan.Scanner) -> Text {
   proved require is_reading(input, input.text)
   claim is_reading(input, old input.text)
   claim result.bytes + input.rest.bytes == (old input.rest).bytes
+  claim is_only_words(result) and is_after_words(input.rest)
+  claim not (result.ends_with("/") and input.rest.starts_with("/"))
 
   start = input.offset()
   loop {
+    invariant is_reading(input, old input.text) and start <= input.offset()
+    invariant is_only_words(input.text.bytes[start..input.offset()])
+    invariant if start < input.offset() { not input.rest.starts_with("/") }
+
     _ = input.eat_until_one_of(word_ends)
     if input.rest.starts_with(comment_mark) or not input.eat("/") { return input.text_since(start) }
   }
@@ -106,6 +176,7 @@ fn eat_literal(edit input: scan.Scanner) -> Bool {
   proved require is_reading(input, input.text)
   claim is_reading(input, old input.text) and input.rest.size <= old input.rest.size
   claim if succeeds and not result { input.rest == old input.rest }
+  claim if succeeds and result { is_literal(input.text_since(old input.offset())) }
 
   if input.eat("[") {
     _ = input.eat_until(']')
@@ -115,6 +186,12 @@ fn eat_literal(edit input: scan.Scanner) -> Bool {
 
   if input.eat("\"") {
     loop {
+      spec eaten = (old input.rest).bytes[..old input.rest.size - input.rest.size]
+
+      invariant is_reading(input, old input.text) and input.rest.size < old input.rest.size
+      invariant not ends_in_escape(eaten)
+      invariant every at in 1..eaten.size { not is_closing_quote(old input.rest, at) }
+
       _ = input.eat_until_one_of(string_ends)
       if input.eat("\"") { return true }
       if not input.eat("\\") or input.next() is none { fail Mistake.unclosed_string }
