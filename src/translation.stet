@@ -1,10 +1,13 @@
 // Translates a whole lesson.
+part proofs/translation
+
 import ./blocks { Block, Unreadable, Unwritable }
 import ./glossary { Glossary, Wording }
 import ./hints { Hints }
 import ./messages
 import ./outline { Line, Placed }
 import ./problems { Problem, Refusal }
+import ./syntax { Form }
 
 // Whether `target` has the same layout and comment as `source`, and the same block at the same
 // depth in the teachers' words.
@@ -28,15 +31,64 @@ pub spec fn is_translation(
     }
 }
 
+pub spec fn are_translations(
+  glossary: Glossary,
+  from: Wording,
+  to: Wording,
+  source: [Line],
+  target: [Line],
+) -> Bool {
+  source.size == target.size
+    and every at in 0..source.size { is_translation(glossary, from, to, source[at], target[at]) }
+}
+
+pub spec fn is_spelled_as_taught(glossary: Glossary, wording: Wording, line: Line) -> Bool {
+  if line.block is some(placed) { blocks.is_teachers_wording(glossary, wording, placed.form) }
+}
+
+// Whether the line has just one meaning, and the other wording can say that and nothing else.
+pub spec fn has_translation(glossary: Glossary, from: Wording, to: Wording, source: Line) -> Bool {
+  placed = source.block else return true
+  any block: Block {
+    blocks.means(glossary, from, placed.form, block)
+      and any form: Form { blocks.means(glossary, to, form, block) }
+  }
+}
+
+// Whether there's one problem for each line that has no translation, in order, and no other.
+spec fn names_stopped_lines(
+  glossary: Glossary,
+  from: Wording,
+  to: Wording,
+  lines: [Line],
+  problems: [Problem],
+) -> Bool {
+  stopped =
+    range_list(0, lines.size).filter(at => not has_translation(glossary, from, to, lines[at]))
+  problems.map(problem => problem.line - 1) == stopped
+}
+
 // Fails with a Refusal that lists each line that can't be translated.
 pub fn translate(glossary: Glossary, from: Wording, to: Wording, lesson: Str) -> Text {
+  claim if succeeds {
+    outline.parse(lesson) returns _ and outline.parse(result) returns _
+  }
+
   claim if succeeds {
     outline.parse(lesson) returns source
       and outline.parse(result) returns target
       and outline.text_of(source) == lesson.bytes
       and outline.text_of(target) == result.bytes
-      and source.size == target.size
-      and every at in 0..source.size { is_translation(glossary, from, to, source[at], target[at]) }
+      and are_translations(glossary, from, to, source, target)
+  }
+
+  // A lesson that parses is only refused for lines that have no translation, and names just those.
+  claim if outline.parse(lesson) returns source {
+    succeeds == every line in source { has_translation(glossary, from, to, line) }
+  }
+
+  claim if fails Refusal(refusal) and outline.parse(lesson) returns source {
+    names_stopped_lines(glossary, from, to, source, refusal.problems)
   }
 
   var translated = List<Line>(), problems = List<Problem>()
@@ -70,8 +122,36 @@ pub fn translate(glossary: Glossary, from: Wording, to: Wording, lesson: Str) ->
 
 fn translate_line(glossary: Glossary, from: Wording, to: Wording, line: Line) -> Line {
   claim if succeeds { is_translation(glossary, from, to, line, result) }
+  claim succeeds == has_translation(glossary, from, to, line)
 
   placed = line.block else return line
-  form = blocks.write(glossary, to, blocks.read(glossary, from, placed.form))
-  Line { ..line, block: Placed { depth: placed.depth, form } }
+  block = blocks.read(glossary, from, placed.form)
+  proof can_be_written(glossary, from, to, line, block)
+  Line { ..line, block: Placed { depth: placed.depth, form: blocks.write(glossary, to, block) } }
+}
+
+// A lesson that was translated is never refused on the way back, and then has the same lines, with
+// the same layout, comments and blocks. If it was spelled as the glossary is, it's the same text.
+pub proof fn there_and_back(glossary: Glossary, from: Wording, to: Wording, lesson: Str) {
+  claim if translate(glossary, from, to, lesson) returns there
+      and translate_or_none(glossary, to, from, there) returns outcome {
+    outcome is some(back)
+      and outline.parse(lesson) returns first
+      and outline.parse(back) returns last
+      and are_translations(glossary, from, from, first, last)
+      and if every line in first { is_spelled_as_taught(glossary, from, line) } { back == lesson }
+  }
+
+  if translate(glossary, from, to, lesson) returns there
+      and translate(glossary, to, from, there) returns back
+      and outline.parse(lesson) returns first
+      and outline.parse(there) returns middle
+      and outline.parse(back) returns last {
+    lines_come_back(glossary, from, to, first, middle, last)
+  }
+}
+
+// `translate`, for a claim that has to tell a refusal, which is none, from a crash.
+fn translate_or_none(glossary: Glossary, from: Wording, to: Wording, lesson: Str) -> Text? {
+  translate(glossary, from, to, lesson) catch _ { none }
 }

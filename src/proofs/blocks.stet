@@ -37,3 +37,45 @@ proof fn means_equal_block(glossary: Glossary, wording: Wording, form: Form, a: 
     }
   }
 }
+
+// A form means only one block, so another form that shares one meaning with it shares them all.
+pub proof fn shares_meaning(
+  glossary: Glossary,
+  from: Wording,
+  to: Wording,
+  source: Form,
+  target: Form,
+  block: Block,
+) {
+  require means(glossary, from, source, block)
+  claim every shared: Block {
+    if means(glossary, from, source, shared) and means(glossary, to, target, shared) {
+      means(glossary, to, target, block)
+    }
+  } by {
+    has_one_meaning(glossary, from, source, shared, block)
+    means_equal_block(glossary, to, target, shared, block)
+  }
+}
+
+// The teachers' wording has only one way to write a block.
+pub proof fn has_one_spelling(
+  glossary: Glossary,
+  wording: Wording,
+  a: Form,
+  b: Form,
+  block: Block,
+) {
+  require means(glossary, wording, a, block), is_teachers_wording(glossary, wording, a)
+  require means(glossary, wording, b, block), is_teachers_wording(glossary, wording, b)
+  claim a == b
+
+  slots = glossary.entries[block.entry].phrases[wording].slots
+  prove every at in 0..slots.size { a.arguments[at] == b.arguments[at] } by {
+    if a.arguments[at] is :nested(x)
+        and b.arguments[at] is :nested(y)
+        and block.arguments[slots[at]] is :nested(inner) {
+      has_one_spelling(glossary, wording, x, y, inner)
+    }
+  }
+}
