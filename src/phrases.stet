@@ -23,9 +23,41 @@ pub table Mistake | message: Str {
   control         | "it has a line break, a tab or another control character"
 }
 
+// Whether the text is just the phrase's words, with each slot's name in braces between them.
+pub spec fn spells(text: Str, phrase: Phrase) -> Bool {
+  any names: List<Text> { spells_with(text, phrase.words, phrase.slots, names) }
+}
+
+// `names` has the slots' names as they were typed.
+spec fn spells_with(text: Str, words: [Text], slots: [Text], names: [Text]) -> Bool {
+  names.size == slots.size
+    and words.size == slots.size + 1
+    and text.bytes == text_before(words, names, names.size) + words[names.size].bytes
+    and have_no_braces(words)
+    and have_no_braces(names)
+    and every at in 0..names.size { slots[at] == normalize(names[at]) }
+}
+
+spec fn have_no_braces(parts: [Text]) -> Bool {
+  every part in parts {
+    every byte in part.bytes { byte is not '{' | '}' }
+  }
+}
+
+// The first `count` slots, each after its words.
+spec fn text_before(words: [Text], names: [Text], count: Int) -> [u8] {
+  if not (0 < count <= min(words.size, names.size)) { return [] }
+  slot = `{`.bytes + names[count - 1].bytes + `}`.bytes
+  text_before(words, names, count - 1) + words[count - 1].bytes + slot
+}
+
 // Refuses any phrase that, once it was written into a lesson, would be read as something else.
 pub fn parse(cell: Str) -> Phrase {
   require not unicode.trim(cell).is_empty()
+  claim if succeeds { spells(unicode.trim(cell), result) }
+  claim if succeeds {
+    every part in result.words { syntax.is_only_words(part) }
+  }
 
   text = unicode.trim(cell)
   if text.chars.any(c => c.is_unsafe_to_print() or c == '\u{feff}') { fail Mistake.control }
@@ -33,12 +65,24 @@ pub fn parse(cell: Str) -> Phrase {
   if text.contains(syntax.comment_mark) or text.ends_with("/") { fail Mistake.slash }
   if syntax.is_number(text) { fail Mistake.number }
 
+  prove every at in 1..text.size { not (text[at - 1] == '/' and text[at] == '/') } by {
+    prove not appears_at(text, "//", at - 1)
+  }
+
   var words = List<Text>(), slots = List<Text>(), rest = text
+  spec var names = List<Text>()
   loop {
+    invariant words.size == slots.size and names.size == slots.size
+    invariant text_before(words, names, names.size) + rest.bytes == text.bytes
+    invariant have_no_braces(words) and have_no_braces(names)
+    invariant every at in 0..names.size { slots[at] == normalize(names[at]) }
+    invariant syntax.is_only_words(rest) and every part in words { syntax.is_only_words(part) }
+
     (before, opened) = rest.cut('{')
     if before.has('}') { fail Mistake.unpaired_brace }
     words.push(before)
 
+    prove if opened is none { spells_with(text, words, slots, names) }
     inside = opened else return Phrase { words, slots, key: key_of(words) }
     (name, some(after)) = inside.cut('}') else fail Mistake.unpaired_brace
     if name.has('{') { fail Mistake.unpaired_brace }
@@ -47,6 +91,7 @@ pub fn parse(cell: Str) -> Phrase {
     if slot.is_empty() { fail Mistake.unnamed_slot }
     if slots.has(slot) { fail Mistake.repeated_slot }
     slots.push(slot)
+    spec names += [name]
     rest = after
   }
 }
