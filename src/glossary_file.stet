@@ -9,10 +9,78 @@ import ./problems { Problem, Refusal }
 const separators: [csv.Separator] = [',', ';', '\t']
 
 // `columns` has each wording's place in a row. Any other column is for the teachers' own notes.
-type Header { separator: csv.Separator, width: Size, columns: Map<Wording, Size> }
+type Header { separator: csv.Separator, titles: List<Text>, columns: Map<Wording, Size> }
+
+// The file's cells, by the csv library's own definition.
+spec fn cells_in(text: Str, separator: u8) -> List<List<List<u8>>> {
+  csv.table_of(csv.without_bom(text, true), separator)
+}
+
+spec fn is_row(row: [Text], cells: [List<u8>]) -> Bool {
+  row.size == cells.size and every at in 0..row.size { row[at].bytes == cells[at] }
+}
+
+// Whether the titles are the file's first row, and each wording has the column that bears its name.
+spec fn is_header_of(header: Header, text: Str) -> Bool {
+  cells_in(text, header.separator).first() is some(first)
+    and is_row(header.titles, first)
+    and every wording: Wording {
+      header.columns.get(wording) is some(column)
+        and header.titles.get(column) is some(title)
+        and names(title, wording)
+    }
+}
+
+spec fn names(title: Str, wording: Wording) -> Bool {
+  unicode.trim(title).lower_ascii() == wording.name
+}
+
+// The row's cell for this wording, unless it's blank.
+spec fn cell_for(header: Header, row: [Text], wording: Wording) -> Str? {
+  cell = try row.get(try header.columns.get(wording))
+  if cell.size > Size.max_items() { return none }  // Only a proof's text can be this long.
+  if unicode.trim(cell).is_empty() { none } else { unicode.trim(cell) }
+}
+
+spec fn has_phrases(header: Header, row: [Text]) -> Bool {
+  any wording: Wording { cell_for(header, row, wording) is not none }
+}
+
+spec fn is_entry_for(entry: Entry, header: Header, row: [Text]) -> Bool {
+  every wording: Wording {
+    match (entry.phrases.get(wording), cell_for(header, row, wording)) {
+      (none, none) => true
+      (some(phrase), some(cell)) => phrases.spells(cell, phrase)
+      else => false
+    }
+  }
+}
+
+// Whether there's an entry for each row that has a phrase, in order, and no other.
+spec fn are_entries_for(entries: [Entry], header: Header, rows: [List<Text>]) -> Bool {
+  filled = rows.filter(row => has_phrases(header, row))
+  entries.size == filled.size
+    and every at in 0..filled.size { is_entry_for(entries[at], header, filled[at]) }
+}
+
+spec data Sheet { header: Header, rows: List<List<Text>> }
+
+// Whether the sheet has all of the file's cells, and the glossary has just the sheet's phrases.
+spec fn is_read_from(glossary: Glossary, text: Str, sheet: Sheet) -> Bool {
+  Sheet { header, rows } = sheet
+  table_cells = cells_in(text, header.separator)
+  is_header_of(header, text)
+    and table_cells.size == rows.size + 1
+    and (every at in 0..rows.size { is_row(rows[at], table_cells[at + 1]) })
+    and are_entries_for(glossary.entries, header, rows)
+}
 
 // Fails with a Refusal that lists each row that's wrong.
 pub fn parse(text: Str) -> Glossary {
+  claim if succeeds {
+    any sheet: Sheet { is_read_from(result, text, sheet) }
+  }
+
   header = separators.filter_map(separator => read_header(text, separator)).first()
     else fail Refusal.at(
       1,
@@ -21,9 +89,18 @@ pub fn parse(text: Str) -> Glossary {
 
   var reader = csv.reader(text, header.separator)
   var glossary = Glossary.new(), problems = List<Problem>()
+  spec var rows = List<List<Text>>()
+  spec whole = cells_in(text, header.separator)
   {
     _ = reader.next()
     while reader.next() {
+      invariant reader.separator_byte() == header.separator and not reader.is_exact()
+      invariant rows.size < whole.size
+        and csv.table_of(reader.remaining(), header.separator) == whole[rows.size + 1..]
+      invariant every at in 0..rows.size { is_row(rows[at], whole[at + 1]) }
+      invariant if problems.is_empty() { are_entries_for(glossary.entries, header, rows) }
+
+      spec rows += [reader.row]
       add_row(edit glossary, header, reader.row, reader.line) catch Refusal(refusal) {
         problems.extend(refusal.problems)
       }
@@ -33,30 +110,46 @@ pub fn parse(text: Str) -> Glossary {
   }
 
   if not problems.is_empty() { fail Refusal { problems } }
+  prove is_read_from(glossary, text, Sheet { header, rows })
   glossary
 }
 
 // Returns none unless this separator splits the first row into the columns that are needed.
 fn read_header(text: Str, separator: csv.Separator) -> Header? {
+  claim if result is some(header) { is_header_of(header, text) }
+
   var reader = csv.reader(text, separator)
   _ = reader.next() catch csv.ParseError(_) { return none }
 
   var columns = Map<Wording, Size>()
   for column, title in reader.row {
+    invariant every wording, at in columns { at < column and names(reader.row[at], wording) }
+
     wording = Wording.from_name(unicode.trim(title).lower_ascii()) else continue
     if columns.has(wording) { return none }
     columns[wording] = column
   }
 
-  if columns.size < Wording.all.size { return none }
-  Header { separator, width: reader.row.size, columns }
+  if not Wording.all.all(wording => columns.has(wording)) { return none }
+  Header { separator, titles: reader.row, columns }
 }
 
 fn add_row(edit glossary: Glossary, header: Header, cells: [Text], line: Int) {
+  claim if fails Refusal(refusal) { not refusal.problems.is_empty() }
+  claim if succeeds {
+    if has_phrases(header, cells) {
+      glossary.entries.last() is some(added)
+        and is_entry_for(added, header, cells)
+        and identical(glossary.entries, old glossary.entries + [added])
+    } else {
+      identical(glossary.entries, old glossary.entries)
+    }
+  }
+
   // A stray or missing comma would put a phrase under the wrong wording.
-  if cells.size != header.width {
+  if cells.size != header.titles.size {
     found = cells.size.with_noun("cell", "cells")
-    fail Refusal.at(line, "this row has {found}, but the first row has {header.width}")
+    fail Refusal.at(line, "this row has {found}, but the first row has {header.titles.size}")
   }
 
   var entry = Entry { line, phrases: Map<Wording, Phrase>() }
