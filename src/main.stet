@@ -48,6 +48,23 @@ fn main() -> u8 {
 }
 
 fn translate(options: Translate) {
+  // All that's printed is the translation, in the direction that was asked for.
+  claim if succeeds {
+    any translation.translate(loaded, from, to, lesson) returned translated {
+      from == options.from
+        and to == options.to
+        and (any load_glossary(_) returned same { identical(same, loaded) })
+        and (any read_text(named) returned text {
+          text == lesson and identical(named, options.lesson?.file())
+        })
+        and io.printed() == translated.bytes
+    }
+  }
+
+  // A refused lesson prints no part of a translation.
+  claim before print(_) { translation.translate returned _ }
+  claim never uses Stdout except [print]
+
   glossary = load_glossary(options.glossary)
   file = options.lesson?.file()
   output = translation.translate(
@@ -64,12 +81,31 @@ fn translate(options: Translate) {
 }
 
 fn check(file: cli.File) {
+  // Every problem is printed, and the check only passes if there are none.
+  claim before print(text) {
+    any audit.problems(_) returned found { text == listing(file, found) }
+  }
+
+  claim if succeeds {
+    any audit.problems(_) returned found { found.is_empty() }
+  }
+
+  claim if fails :found_problems {
+    print returned _ and any audit.problems(_) returned found { not found.is_empty() }
+  }
+
   problems = audit.problems(load_glossary(file))
-  print(problems.map(problem => locate(file, problem) + "\n").join(""))
+  print(listing(file, problems))
   if not problems.is_empty() { fail Stop.found_problems }
 }
 
 fn load_glossary(file: cli.File) -> Glossary {
+  claim if succeeds {
+    any glossary_file.parse(text) returned parsed {
+      read_text returned text and identical(result, parsed)
+    }
+  }
+
   glossary_file.parse(read_text(file)) catch Refusal(refusal) {
     report(file, refusal.problems)
     fail Stop.bad_input
@@ -78,6 +114,10 @@ fn load_glossary(file: cli.File) -> Glossary {
 
 // Reads standard input if there's no file.
 fn read_text(file: cli.File?) -> Text {
+  claim if succeeds {
+    any io.Reader.read_all returned contents { result.bytes == contents }
+  }
+
   bytes = io.reader_or_stdin(file?.path()).read_all() catch e {
     io.print_error("lessons: {e}")
     fail Stop.bad_input
@@ -90,6 +130,8 @@ fn read_text(file: cli.File?) -> Text {
 }
 
 fn print(text: Str) {
+  claim if succeeds { io.printed() == text.bytes }
+
   io.with_stdout(add => add(text)) catch e {
     io.print_error("lessons: the output is incomplete: {e}")
     fail Stop.lost_output
@@ -98,6 +140,10 @@ fn print(text: Str) {
 
 fn report(file: cli.File?, problems: [Problem]) {
   for problem in problems { io.print_error(locate(file, problem)) }
+}
+
+fn listing(file: cli.File, problems: [Problem]) -> Text {
+  problems.map(problem => locate(file, problem) + "\n").join("")
 }
 
 fn locate(file: cli.File?, problem: Problem) -> Text {
