@@ -12,17 +12,32 @@ table Word   | spelled: Str         | looks: Str {
   composed   | "kâ ᐅ"               | "kâ ᐅ"
   decomposed | "ka\u{302}\u{202f}ᐅ" | "kâ ᐅ"
   short      | "ka ᐅ"               | "ka ᐅ"
+  first_half | "kâ"                 | "kâ"
+  last_half  | "ᐅ"                  | "ᐅ"
+  separators | "a,  b;"             | "a, b;"
 }
 
 type Three = Int where 0 <= it < 3
+type Four = Int where 0 <= it < 4
 type Six = Int where 0 <= it < 6
 
 const orders = [[0, 1, 2], [0, 2, 1], [1, 0, 2], [1, 2, 0], [2, 0, 1], [2, 1, 0]]
 
-// A phrase is one word, which stands after `word_at` of its slots, or else last.
-data Cell { word: Word, word_at: Three, order: Six, is_spaced: Bool }
+// Each of a phrase's words stands after `at` of its slots, or else after the last.
+data PlacedWord { word: Word, at: Four }
+type PlacedWords = List<PlacedWord> where 1 <= it.size <= 4
+data Cell { words: PlacedWords, order: Six, is_spaced: Bool }
 data Row { unused_slots: Six, cells: [Cell; 3], left_empty: Wording? }
 type Rows = List<Row> where 1 <= it.size <= 5
+
+// How the spreadsheet was arranged and saved. Each note takes two lines.
+data Sheet {
+  separator: Three,
+  order: Six,
+  notes_at: Four?,
+  quotes_all: Bool,
+  is_from_windows: Bool,
+}
 
 table Literal | text: Str {
   name        | "[kâ ᐅ]"
@@ -43,26 +58,36 @@ fn cell_of(row: Row, wording: Wording) -> Cell? {
   if row.left_empty == wording { none } else { row.cells[Int(wording)] }
 }
 
-// The word and the slots' fillings, in the phrase's order.
-fn parts(rows: [Row], id: Int, cell: Cell, word: Str, fillings: [Text]) -> List<Text> {
-  slots = orders[cell.order].filter(slot => slot < slot_count(rows[id]))
-  var all = slots.map(slot => fillings[slot])
-  number = if cell.word is :own | :own_suffix { "{id}" } else { "" }
-  all.insert(min(cell.word_at, all.size), word + number)
-  all
+// The words before each slot, and then those after the last.
+fn gaps(rows: [Row], id: Int, cell: Cell, spelling: fn(Word) -> Text) -> List<Text> {
+  last = slot_count(rows[id])
+  List.filled_by(last + 1, gap => {
+    cell.words
+      .filter(placed => min(placed.at, last) == gap)
+      .map(placed => {
+        spelling(placed.word) + if placed.word is :own | :own_suffix { "{id}" } else { "" }
+      })
+      .join(" ")
+  })
 }
 
 fn spell(rows: [Row], id: Int, wording: Wording, fillings: [Text]) -> Text {
   cell = cell_of(rows[id], wording) else return ""
-  parts(rows, id, cell, cell.word.spelled, fillings).join(if cell.is_spaced { " " } else { "" })
+  slots = orders[cell.order].filter(slot => slot < slot_count(rows[id]))
+  var parts = List<Text>()
+  for at, words in gaps(rows, id, cell, word => "{word.spelled}") {
+    if not words.is_empty() { parts.push(words) }
+    if slots.get(at) is some(slot) { parts.push(fillings[slot]) }
+  }
+
+  parts.join(if cell.is_spaced { " " } else { "" })
 }
 
 // The rows whose phrase looks like this row's, itself included.
 fn lookalikes(rows: [Row], id: Int, wording: Wording) -> List<Int> {
   var looks = List<List<Text>?>(), found = List<Int>()
   for at, row in rows {
-    blanks: List<Text> = ["_", "_", "_"]
-    looks.push(cell_of(row, wording).map(cell => parts(rows, at, cell, cell.word.looks, blanks)))
+    looks.push(cell_of(row, wording).map(cell => gaps(rows, at, cell, word => "{word.looks}")))
   }
 
   for at, look in looks {
@@ -72,14 +97,35 @@ fn lookalikes(rows: [Row], id: Int, wording: Wording) -> List<Int> {
   found
 }
 
-fn glossary_of(rows: [Row]) -> glossary.Glossary {
-  var text = "syllabics,roman,english\n"
+// `phrases` are in the order of `Wording.all`.
+fn csv_row(sheet: Sheet, phrases: [Text], note: Str) -> Text {
+  separator = [",", ";", "\t"][sheet.separator]
+  var cells = orders[sheet.order].map(column => phrases[column])
+  if sheet.notes_at is some(at) { cells.insert(at, note) }
+
+  quoted = cells.map(cell => {
+    needs_quotes = cell.contains(separator) or cell.has('"') or cell.has('\n')
+    if sheet.quotes_all or needs_quotes { "\"{cell.replace(`"`, `""`)}\"" } else { cell }
+  })
+
+  quoted.join(separator) + if sheet.is_from_windows { "\r\n" } else { "\n" }
+}
+
+fn glossary_of(rows: [Row], sheet: Sheet) -> glossary.Glossary {
+  titles: List<Text> = ["syllabics", "Roman ", "ENGLISH"]
   slots: List<Text> = [`{a}`, `{b}`, `{c}`]
+  var text = if sheet.is_from_windows { "\u{feff}" } else { "" }
+  text.add(csv_row(sheet, titles, "notes, on roman; english"))
   for id in 0..rows.size {
-    text.add(Wording.all.map(wording => spell(rows, id, wording, slots)).join(",") + "\n")
+    phrases = Wording.all.map(wording => spell(rows, id, wording, slots))
+    text.add(csv_row(sheet, phrases, "\"kâ ᐅ\" (\{\n,;\t"))
   }
 
   glossary_file.parse(text)
+}
+
+fn line_of(id: Int, sheet: Sheet) -> Int {
+  2 + id * if sheet.notes_at is none { 1 } else { 2 }
 }
 
 fn spell_node(rows: [Row], wording: Wording, node: Node) -> Text {
@@ -112,6 +158,7 @@ fn spell_lesson(rows: [Row], wording: Wording, steps: [Step]) -> Text {
 
 test "a lesson is translated there and back, unless a phrase is missing or shared" (
   rows: Rows,
+  sheet: Sheet,
   drawn: Steps,
   from: Wording,
   to: Wording,
@@ -119,7 +166,7 @@ test "a lesson is translated there and back, unless a phrase is missing or share
   // Nobody can write a block in a wording that has no phrase for it.
   steps = drawn.filter(step => rows_used(rows, step.node).all(id => rows[id].left_empty != from))
   source = spell_lesson(rows, from, steps)
-  glossary = glossary_of(rows)
+  glossary = glossary_of(rows, sheet)
 
   var blocked_lines = List<Int>()
   for at, step in steps {
@@ -140,17 +187,18 @@ test "a lesson is translated there and back, unless a phrase is missing or share
   expect translation.translate(glossary, to, from, there) == source
 }
 
-test "the check lists just the empty cells and the shared phrases" (rows: Rows) {
+test "the check lists just the empty cells and the shared phrases" (rows: Rows, sheet: Sheet) {
   var expected = List<(Int, Text)>()
   for id in 0..rows.size {
     for wording in Wording.all {
+      line = line_of(id, sheet)
       alike = lookalikes(rows, id, wording)
-      if alike == [] { expected.push((id + 2, "there's no {wording.name} phrase")) }
-      if alike.size > 1 and alike[0] == id { expected.push((id + 2, "the {wording.name} phrase")) }
+      if alike == [] { expected.push((line, "there's no {wording.name} phrase")) }
+      if alike.size > 1 and alike[0] == id { expected.push((line, "the {wording.name} phrase")) }
     }
   }
 
-  listed = audit.problems(glossary_of(rows))
+  listed = audit.problems(glossary_of(rows, sheet))
   expect listed.size == expected.size
   for at, (line, start) in expected {
     expect listed[at].line == line and listed[at].message.starts_with(start)
