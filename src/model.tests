@@ -39,18 +39,50 @@ data Sheet {
   is_from_windows: Bool,
 }
 
-table Literal | text: Str {
-  name        | "[kâ ᐅ]"
-  odd_name    | "[ ka\u{302}  // (\" ]"
-  string      | `"a\" ] // \\"`
-  number      | "( 007.0)"
-  blank       | "()"
+table Sample | text: Str {
+  name       | "[kâ ᐅ]"
+  odd_name   | "[ ka\u{302}  // (\" ]"
+  string     | `"a\" ] // \\"`
+  number     | "( 007.0)"
+  blank      | "()"
+}
+
+type Literal = sample(Sample) | name(Text) | string(Text)
+
+table Ending | text: Str {
+  lf         | "\n"
+  crlf       | "\r\n"
+  cr         | "\r"
+}
+
+table Indent | text: Str {
+  spaces     | "  "
+  tab        | "\t"
+  wide       | "\u{a0}\u{2003}"
+}
+
+table Comment   | start: Str {
+  touching      | "//"
+  three_slashes | "///"
+  spaced        | "\t\u{a0}// ka\u{302} ᐅ [ \" "
 }
 
 // A slot that has no block in `inner` takes its literal.
 data Node { row: Six, literals: [Literal; 3], inner: List<Node> }
-data Step { node: Node, outdent: Three, has_comment: Bool }
+
+// A block's line. `aside` is a comment on a line of its own above it.
+data Step { node: Node, outdent: Three, aside: Text?, comment: (Comment, Text)?, ending: Ending }
 type Steps = List<Step> where it.size <= 4
+
+fn on_one_line(text: Str) -> Text { text.replace("\r", "").replace("\n", "") }
+
+fn spell_literal(literal: Literal) -> Text {
+  match literal {
+    :sample(sample) => sample.text
+    :name(text) => "[{on_one_line(text).replace("]", "")}]"
+    :string(text) => "\"{on_one_line(text).replace(`\`, `\\`).replace(`"`, `\"`)}\""
+  }
+}
 
 fn slot_count(row: Row) -> Int { 3 - row.unused_slots % 4 }
 
@@ -129,7 +161,7 @@ fn line_of(id: Int, sheet: Sheet) -> Int {
 }
 
 fn spell_node(rows: [Row], wording: Wording, node: Node) -> Text {
-  var fillings: List<Text> = node.literals.map(literal => "{literal.text}")
+  var fillings: List<Text> = node.literals.map(literal => spell_literal(literal))
   for slot, inner in node.inner.first_items(3) {
     fillings[slot] = "({spell_node(rows, wording, inner)})"
   }
@@ -145,12 +177,14 @@ fn rows_used(rows: [Row], node: Node) -> List<Int> {
   used
 }
 
-fn spell_lesson(rows: [Row], wording: Wording, steps: [Step]) -> Text {
+fn spell_lesson(rows: [Row], wording: Wording, indent: Indent, steps: [Step]) -> Text {
   var text = "", depth = -1
   for step in steps {
+    if step.aside is some(aside) { text.add(" //{on_one_line(aside)}{step.ending.text}") }
     depth = max(depth + 1 - step.outdent, 0)
-    text.add("  ".repeat(depth) + spell_node(rows, wording, step.node))
-    text.add(if step.has_comment { "\t// ka\u{302} ᐅ [ \" \r\n" } else { "\n" })
+    text.add(indent.text.repeat(depth) + spell_node(rows, wording, step.node))
+    if step.comment is some((comment, rest)) { text.add(comment.start + on_one_line(rest)) }
+    text.add(step.ending.text)
   }
 
   text
@@ -160,21 +194,23 @@ test "a lesson is translated there and back, unless a phrase is missing or share
   rows: Rows,
   sheet: Sheet,
   drawn: Steps,
+  indent: Indent,
   from: Wording,
   to: Wording,
 ) {
   // Nobody can write a block in a wording that has no phrase for it.
   steps = drawn.filter(step => rows_used(rows, step.node).all(id => rows[id].left_empty != from))
-  source = spell_lesson(rows, from, steps)
+  source = spell_lesson(rows, from, indent, steps)
   glossary = glossary_of(rows, sheet)
 
-  var blocked_lines = List<Int>()
-  for at, step in steps {
+  var blocked_lines = List<Int>(), line = 0
+  for step in steps {
+    line += if step.aside is none { 1 } else { 2 }
     is_blocked = rows_used(rows, step.node).any(id => {
       lookalikes(rows, id, from) != [id] or lookalikes(rows, id, to) != [id]
     })
 
-    if is_blocked { blocked_lines.push(at + 1) }
+    if is_blocked { blocked_lines.push(line) }
   }
 
   there = translation.translate(glossary, from, to, source) catch refusal {
@@ -183,7 +219,7 @@ test "a lesson is translated there and back, unless a phrase is missing or share
   }
 
   expect blocked_lines == []
-  expect there == spell_lesson(rows, to, steps)
+  expect there == spell_lesson(rows, to, indent, steps)
   expect translation.translate(glossary, to, from, there) == source
 }
 
@@ -219,9 +255,8 @@ table Scrap | text: Str {
   mark      | "\u{feff}"
 }
 
-test "any phrase that the glossary accepts can be read back" (left: List<Scrap>, right: Scrap?) {
-  before = left.first_items(3).map(scrap => scrap.text).join("")
-  after = right?.text else ""
+// Uses `before` and `after` around a slot, and as a phrase with no slot, if the glossary lets it.
+fn try_phrases(before: Str, after: Str) {
   table_text = "english,roman,syllabics\nf \{x},\"{before}\{x}{after}\",\ng,\"{after}{before}\","
   glossary = glossary_file.parse(table_text) catch _ { return }
   if glossary.entries[1].phrases.has(:roman) {
@@ -229,4 +264,12 @@ test "any phrase that the glossary accepts can be read back" (left: List<Scrap>,
     there = translation.translate(glossary, :english, :roman, lesson)
     expect translation.translate(glossary, :roman, :english, there) == lesson
   }
+}
+
+test "any phrase that the glossary accepts can be read back" (left: List<Scrap>, right: Scrap?) {
+  try_phrases(left.first_items(3).map(scrap => scrap.text).join(""), right?.text else "")
+}
+
+test "so can one that has any characters at all" (before: Text, after: Text) {
+  try_phrases(before.replace(`"`, `""`), after.replace(`"`, `""`))
 }
