@@ -43,3 +43,47 @@ test "printing what was parsed gives the same characters" (pieces: List<Piece>) 
   lines = parse(text) catch _ { return }
   expect print(lines) == text
 }
+
+type Indent = List<Bool> where it.size <= 3  // A tab is true, and a space is false.
+
+test "blocks nest as a plain tree says, and are refused where it has no place for them" (
+  drawn: List<Indent>,
+) {
+  indents = drawn.map(indent => indent.map(is_tab => if is_tab { "\t" } else { " " }).join(""))
+
+  // Each line that has a place in the tree, as the indentations from its root down to it.
+  var paths = List<List<Text>>(), misplaced = List<Int>()
+  for at, indent in indents {
+    above = paths.last() else []
+    extends = above.all(outer => indent.starts_with(outer))
+    if extends or above.has(indent) {
+      paths.push(above.filter(outer => outer.size < indent.size) + [indent])
+    } else {
+      misplaced.push(at + 1)
+    }
+  }
+
+  found = depths(indents.map(indent => "{indent}a\n").join("")) catch refusal {
+    expect refusal.problems.map(problem => problem.line) == misplaced
+    return
+  }
+
+  expect misplaced == []
+  expect found == paths.map(path => path.size - 1)
+}
+
+test "a tab never equals a space" {
+  expect parse(each(" a\n\tb", "\ta\n b", " a\n\t\tb")) fails Refusal { .. }
+}
+
+// Layout is copied without being translated, so a letter or a full stop mustn't be taken for it.
+test "only spaces are set aside as layout" {
+  for code in 0..=0xffff {
+    c = Char.of(u32(code)) else continue
+    if c is '(' | ')' | '[' | ']' | '"' | '\r' | '\n' { continue }
+
+    line = parse("\n{c}a{c}")[1]
+    layout = if c.is_space() { "{c}" } else { "" }
+    expect line.before == layout and line.after == layout
+  }
+}

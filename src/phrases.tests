@@ -32,3 +32,24 @@ test "vowel length, case, word breaks and the places of slots do change the key"
   other = each(`nipiy {a}`, `nīpiy {a}`, `Nîpiy {a}`, `nî piy {a}`, `{a} nîpiy`, `nîpiy {a} {b}`)
   expect key(other) != key(`nîpiy {a}`)
 }
+
+test "spellings that only the teachers could call the same have different keys" {
+  (a, b) = each(("ᐘ", "ᐊᐧ"), ("ᐗ", "ᐧᐊ"), ("ê-nipât", "ênipât"), ("ê-nipât", "ê nipât"))
+  expect key(a) != key(b)
+}
+
+// The program composes accents, so this compares by taking them apart.
+test "any other character is accepted, and only matches another encoding of itself" {
+  var first_with_key = Map<Key, Text>()
+  for code in 0..=0xffff {
+    c = Char.of(u32(code)) else continue
+    if c is '(' | ')' | '[' | ']' | '{' | '}' | '"' | '\u{feff}' or c.is_unsafe_to_print() {
+      continue
+    }
+
+    spelling = "a{c}b"
+    plain = if c.is_space() { "a b" } else { unicode.nfd(spelling) }
+    expect key(spelling) == key(plain) and key(spelling) != key("ab")
+    expect first_with_key.get_or_insert(key(spelling), plain) == plain
+  }
+}
