@@ -1,5 +1,7 @@
 // Finds the gaps in a glossary that would stop a lesson from being translated.
-import ./glossary { EntryId, Glossary, Wording, matches }
+part proofs/audit
+
+import ./glossary { EntryId, Glossary, Wording, is_complete, is_only_match, matches }
 import ./messages
 import ./problems { Problem }
 
@@ -14,6 +16,10 @@ pub fn problems(glossary: Glossary) -> List<Problem> {
       and every at in 0..found.size { reports(glossary, result[at], found[at]) }
   }
 
+  // So once a glossary passes, `blocks.read` and `blocks.write` refuse only unknown phrases.
+  claim result.is_empty() == every wording: Wording { is_complete(glossary.entries, wording) }
+
+  proof gaps_are_real(glossary)
   findings(glossary).map(finding => problem_for(glossary, finding))
 }
 

@@ -1,7 +1,7 @@
 // A block apart from any wording, and how it's read from one wording and written in another.
 part proofs/blocks
 
-import ./glossary { EntryId, Glossary, Wording, is_only_match }
+import ./glossary { EntryId, Glossary, Wording, is_complete, is_only_match }
 import ./phrases { known_key }
 import ./syntax { Argument, Form }
 
@@ -63,6 +63,10 @@ pub fn read(glossary: Glossary, wording: Wording, form: Form) -> Block {
     if means(glossary, wording, form, block) { succeeds }
   }
 
+  claim if is_complete(glossary.entries, wording) and fails Unreadable(reason) {
+    reason is :unknown(_)
+  }
+
   readings = glossary.readings(wording, phrases.key_of(form.words))
   if readings.is_empty() { fail Unreadable.unknown(form.words) }
   [entry] = readings else fail Unreadable.ambiguous(form.words)
@@ -86,6 +90,8 @@ pub fn write(glossary: Glossary, wording: Wording, block: Block) -> Form {
   claim every form: Form {
     if means(glossary, wording, form, block) { succeeds }
   }
+
+  claim if is_complete(glossary.entries, wording) { succeeds }
 
   entry = block.entry
   phrase = glossary.entries[entry].phrases.get(wording) else fail Unwritable.missing(entry)

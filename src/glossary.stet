@@ -41,6 +41,13 @@ pub spec fn is_only_match(entries: [Entry], id: Int, wording: Wording, key: Key)
   }
 }
 
+// Whether every block has a phrase of its own in this wording.
+pub spec fn is_complete(entries: [Entry], wording: Wording) -> Bool {
+  every id, entry in entries {
+    entry.phrases.get(wording) is some(phrase) and is_only_match(entries, id, wording, phrase.key)
+  }
+}
+
 pub spec fn lists_matches(ids: [EntryId], entries: [Entry], wording: Wording, key: Key) -> Bool {
   (every id in ids { matches(entries, id, wording, key) })
     and (every id in 0..entries.size {
