@@ -21,6 +21,11 @@ test "phrases that differ only in slot names, spacing or encoding are listed onc
   ]
 }
 
+test "a shared phrase names every block that has it, by its line if it has no other phrase" {
+  expect listed(List.filled(5, ",a,"))[1]
+    == `2: the roman phrase "a" could mean glossary line 2 or line 3 or line 4 or line 5 or line 6`
+}
+
 test "phrases that a lesson can tell apart aren't listed" {
   expect listed([]) == []
   expect listed(["a,b,c", "b,c,a"]) == []

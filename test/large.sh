@@ -28,6 +28,15 @@ code=0
 test "$code" = 1
 test "$(grep -c 'Did you mean the english phrase' errors)" = 100000
 
+# The check prints every gap, in order, and names every block that shares a phrase.
+awk 'BEGIN { print "english,roman,syllabics"; for (i = 0; i < 10000; i++) print "do" i ",itôta," }' > gaps.csv
+code=0
+"$PROGRAM" check gaps.csv > gaps || code=$?
+test "$code" = 1
+test "$(wc -l < gaps)" -eq 10001
+test "$(grep 'no syllabics phrase' gaps | cut -d : -f 2)" = "$(seq 2 10001)"
+test "$(grep 'could mean' gaps | grep -o 'line [0-9]*' | cut -d ' ' -f 2)" = "$(seq 2 10001)"
+
 # Indentation has no limit.
 awk 'BEGIN { for (i = 0; i < 3000; i++) { print indent "do1 () to ()"; indent = indent " " } }' > stairs
 there_and_back stairs
