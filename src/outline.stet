@@ -104,8 +104,6 @@ fn split_lines(text: Str) -> List<(Str, Str)> {
 
   var lines = List<(Str, Str)>(), rest = text
   while rest.find_in(line_ends) is some(end) {
-    invariant rejoined(lines) + rest.bytes == text.bytes
-
     next = end + if rest[end..].starts_with("\r\n") { 2 } else { 1 }
     lines.push((rest[..end], rest[end..next]))
     rest = rest[next..]

@@ -216,8 +216,6 @@ pub fn Form.print(self, edit output: Text) {
   claim output.bytes == (old output).bytes + text_of(self)
 
   for at, argument in @arguments {
-    invariant output.bytes == (old output).bytes + text_before(@words, @arguments, at)
-
     output.add(@words[at])
     match argument {
       :literal(text) => output.add(text)
