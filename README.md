@@ -65,21 +65,39 @@ starts a comment. Each slot is filled with one of these:
 | another block | `(pick from (1) to (6))` | yes |
 
 ## What's proved, and what's tested
-**Proved,** once the files have been split into words, slots and arguments:
-- A block that can be translated can be translated back, and is then the same block, with the same
-  blocks inside it and each argument in the slot of the same name.
-- A translated block is spelled exactly as the glossary has it, and its names, strings and numbers
-  are unchanged. So are each line's indentation and comment.
-- A phrase is only read or written if exactly one block has it.
-- The check finds every missing translation and every shared phrase, and nothing else.
+**Proved,** for any glossary and any lesson, in a run that doesn't crash:
+- **There and back.** A lesson that was translated is never refused on the way back. It then has the
+  same blocks, nested in the same way, with each argument in the slot of the same name. If it was
+  spelled as the glossary is, it comes back as the very same text.
+- **The learner's text.** Reading and printing a lesson lose no character. No part of a name, a
+  string or a comment is taken for a block's words, and a translation leaves all of them as they
+  were, along with its numbers and indentation.
+- **The teachers' wording.** A translated block is spelled exactly as the glossary has it. A glossary
+  that's accepted has one block for each row that has a phrase, with each phrase from the column
+  that bears its wording's name. A phrase's words and slots, put back together, are that cell's
+  text, apart from the spaces around it, and the spacing and encoding of a slot's name.
+- **No guessing.** A phrase is only read or written if exactly one block has it.
+- **Refusals.** Once its brackets and indentation are accepted, a lesson is refused only for lines
+  that need an unknown, missing or shared phrase. Just those lines are listed, once each and in order.
+- **The check** finds every missing translation and every shared phrase, once each and in order, and
+  nothing else. If it finds nothing, a block can only be refused for having an unknown phrase.
+- **The commands.** `translate` prints the translation that was asked for and nothing else on standard
+  output, and no part of it if the lesson is refused. `check` only passes if it found nothing.
 
-The proofs say nothing about a run that crashes.
+**Checked on every run:** the translation's text is parsed again before it's printed, and the program
+crashes unless that gives the very lines that were meant. The proofs about a whole lesson rely on
+this check. That it never fails is only tested, with phrases of generated characters.
 
-**Checked on every run:** the translation's text is parsed again before it's printed, and has to
-give the very lines that were meant.
+**Only tested,** since the proofs stop here:
+- Which spellings count as the same phrase or slot name. The proofs take the program's word for it.
+- That what's copied as indentation or trailing space is only spaces, and that a number or a blank is
+  never taken for a block.
+- How indentation nests blocks, and that brackets, indentation or a glossary are never refused without
+  cause. The same goes for refusing a malformed glossary.
+- The words of messages and hints, a glossary's line numbers, how the check's findings are printed,
+  which file is opened, and the exit codes.
 
-**Only tested:** splitting the CSV file, its phrases and a lesson's text, including where a name or
-a comment ends and how lines nest; which spellings count as the same phrase; that a lesson is never
-refused without cause; and the printed messages, hints and exit codes. Generated glossaries and
-lessons are compared with a separate model, and a script takes 100,000 lines there and back with a
-glossary of 10,000 blocks.
+Generated glossaries and lessons are compared with a separate model. They vary in separators, column
+order, quoting, the words of each phrase, and the characters of names, strings and comments. Nesting
+has a model of its own, and spelling and layout are tried on each character up to U+FFFF. A script
+takes 100,000 lines there and back with a glossary of 10,000 blocks.
