@@ -92,10 +92,10 @@ this check. That it never fails is only tested, with phrases of generated charac
 - Which spellings count as the same phrase or slot name. The proofs take the program's word for it.
 - That what's copied as indentation or trailing space is only spaces, and that a number or a blank is
   never taken for a block.
-- How indentation nests blocks, and that brackets, indentation or a glossary are never refused without
-  cause. The same goes for refusing a malformed glossary.
+- How indentation nests blocks, and just which brackets, indentation and glossaries are refused as
+  malformed.
 - The words of messages and hints, a glossary's line numbers, how the check's findings are printed,
-  which file is opened, and the exit codes.
+  reading the command line, which file is opened, and the exit codes.
 
 Generated glossaries and lessons are compared with a separate model. They vary in separators, column
 order, quoting, the words of each phrase, and the characters of names, strings and comments. Nesting
