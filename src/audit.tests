@@ -32,3 +32,14 @@ test "phrases that a lesson can tell apart aren't listed" {
   expect listed(["a,nipiy,turn 90", `b {n},nîpiy {n},turn {n}`, `c {n},{n} nîpiy,turn {n} 90`])
     == []
 }
+
+test "a soft hyphen doesn't hide a shared phrase" {
+  expect listed(["a,nakî,stop", "b,na\u{ad}kî,pause"]) == [
+    `2: the roman phrase "nakî" could mean glossary line 2 ("a", "stop") or line 3 ("b", "pause")`,
+  ]
+}
+
+test "a zero-width space isn't a translation" {
+  expect listed(["\u{200b},nakî,stop"])
+    == [`2: there's no syllabics phrase for glossary line 2 ("nakî", "stop")`]
+}
