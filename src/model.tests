@@ -1,8 +1,10 @@
 // Compares the program with a plain model, on generated glossaries and lessons. The model never
 // parses anything: it starts from a tree, and spells that in each wording.
+import unicode
 import ./audit
 import ./glossary { Wording }
 import ./glossary_file
+import ./outline
 import ./translation
 
 // `looks` is what a reader sees. An `own` word has the block's number added, so it's never shared.
@@ -272,4 +274,54 @@ test "any phrase that the glossary accepts can be read back" (left: List<Scrap>,
 
 test "so can one that has any characters at all" (before: Text, after: Text) {
   try_phrases(before.replace(`"`, `""`), after.replace(`"`, `""`))
+}
+
+const invisibles = "\u{ad}\u{34f}\u{200b}\u{200c}\u{200d}\u{2060}\u{fe0f}\u{feff}\u{e0001}"
+
+// Each way to put one invisible character into the text.
+fn disguises(text: Str) -> List<Text> {
+  var found = List<Text>()
+  for at in 0..=text.size {
+    start = text.slice(0, at) else continue
+    for c in invisibles.chars { found.push("{start}{c}{text[at..]}") }
+  }
+
+  found
+}
+
+fn as_seen(text: Str) -> List<Text> {
+  shown = unicode.split_where(text, c => invisibles.chars.has(c)).join("")
+  shown.lines().map(line => "{line.trim_end()}")
+}
+
+// Another block has `rival` in the Roman spelling, and the English has the same slots.
+fn seen_with_cell(cell: Str, rival: Str) -> List<Text> {
+  (slot, argument) = if rival.contains(`{x}`) { (`{x}`, "(1)") } else { ("", "") }
+  table_text = "english,roman,syllabics\nf{slot},{cell},{cell}\ng{slot},{rival},ᐅ{slot}"
+  glossary = glossary_file.parse(table_text) catch refusal {
+    return refusal.problems.map(problem => "{problem.line}: {problem.message}")
+  }
+
+  gaps = audit.problems(glossary).map(gap => "{gap.line}: {gap.message.cut('"').0}")
+  lesson = "g{argument}\nf{argument}"
+  there = translation.translate(glossary, :english, :syllabics, lesson) catch _ { return gaps }
+  expect translation.translate(glossary, :syllabics, :english, there) == lesson
+  gaps + as_seen(there)
+}
+
+test "a cell is accepted, checked and written as it looks" {
+  cell =
+    each("", "  ", " a  b ", "ka\u{302}", "ᐃᑘ", ` {x}-wâw`, `{x}{x}`, `{}`, " -1 ", "a//b", "a/")
+  for disguised in disguises(cell) {
+    expect seen_with_cell(disguised, cell) == seen_with_cell(cell, cell)
+  }
+}
+
+test "a lesson's words and indentation are read as they look" {
+  glossary = glossary_file.parse("english,roman,syllabics\ngo on,kâ ᐅ,\nsay \{x},\{x} itwê,")
+  for lesson in disguises("go on\n  say ( go on )\n \n    go on \n  go on\ngo on") {
+    expect outline.parse(lesson).filter_map(line => line.block?.depth) == [0, 1, 2, 1, 0]
+    expect as_seen(translation.translate(glossary, :english, :roman, lesson))
+      == ["kâ ᐅ", "  (kâ ᐅ) itwê", "", "    kâ ᐅ", "  kâ ᐅ", "kâ ᐅ"]
+  }
 }
