@@ -6,9 +6,10 @@
   learner's name can never be mistaken for a word of the glossary.
 - **No glossary came with the spec.** The program has no Cree of its own. The Cree in the samples
   and tests is a placeholder that no speaker has reviewed.
-- **Which spellings count as the same?** Only those that differ in spacing, or in how Unicode encodes
-  the same letter. So `â`, `ā`, `a` and `Â` are four letters, and `ᐘ` isn't `ᐊ` with a separate dot.
-  Treating any of those as one is a decision about the language, and is left to the teachers.
+- **Which spellings count as the same?** Only those that differ in the width of a space, in spaces
+  beside a slot, in invisible characters, or in how Unicode encodes the same letter. So `â`, `ā`, `a`
+  and `Â` are four letters, and `ᐘ` isn't `ᐊ` with a separate dot. Treating any of those as one is a
+  decision about the language, and is left to the teachers.
 - **Is a partly translated lesson of use?** We took it that it isn't, since it couldn't be
   translated back. A lesson is translated whole or not at all.
 
@@ -25,6 +26,9 @@
 ## Other rules
 - Two phrases could be read in two ways if they have the same words, with slots in the same places,
   in the same wording. Slot names don't tell them apart, and two identical rows count too.
+- An invisible character, such as a soft hyphen or a zero-width space, doesn't count in a phrase or
+  in indentation. A cell that has only those and spaces is empty, and those that start a cell are
+  dropped. Any others in the glossary are written as they are.
 - A gap in the glossary only stops the lessons that need it, but a malformed row stops every command.
 - A phrase can't contain `( ) [ ] "`, `//` or a control character, end with `/`, be only a number,
   or use a slot twice, since it couldn't be read back from a lesson.

@@ -75,7 +75,8 @@ starts a comment. Each slot is filled with one of these:
 - **The teachers' wording.** A translated block is spelled exactly as the glossary has it. A glossary
   that's accepted has one block for each row that has a phrase, with each phrase from the column
   that bears its wording's name. A phrase's words and slots, put back together, are that cell's
-  text, apart from the spaces around it, and the spacing and encoding of a slot's name.
+  text, apart from the spaces around it, any invisible characters before it, and the spacing and
+  encoding of a slot's name.
 - **No guessing.** A phrase is only read or written if exactly one block has it.
 - **Refusals.** Once its brackets and indentation are accepted, a lesson is refused only for lines
   that need an unknown, missing or shared phrase. Just those lines are listed, once each and in order.
@@ -90,8 +91,8 @@ this check. That it never fails is only tested, with phrases of generated charac
 
 **Only tested,** since the proofs stop here:
 - Which spellings count as the same phrase or slot name. The proofs take the program's word for it.
-- That what's copied as indentation or trailing space is only spaces, and that a number or a blank is
-  never taken for a block.
+- That what's copied as indentation or trailing space is only spaces and invisible characters, and
+  that a number or a blank is never taken for a block.
 - How indentation nests blocks, and just which brackets, indentation and glossaries are refused as
   malformed.
 - The words of messages and hints, a glossary's line numbers, how the check's findings are printed,

@@ -1,6 +1,7 @@
 // Reads the glossary from CSV, which has a row for each block and a column for each wording.
 import csv
 import unicode
+import ./blanks
 import ./glossary { Entry, Glossary, Wording }
 import ./phrases { Phrase }
 import ./problems { Problem, Refusal }
@@ -39,7 +40,7 @@ spec fn names(title: Str, wording: Wording) -> Bool {
 spec fn cell_for(header: Header, row: [Text], wording: Wording) -> Str? {
   cell = try row.get(try header.columns.get(wording))
   if cell.size > Size.max_items() { return none }  // Only a proof's text can be this long.
-  if unicode.trim(cell).is_empty() { none } else { unicode.trim(cell) }
+  if blanks.trim(cell).is_empty() { none } else { blanks.trim(cell) }
 }
 
 spec fn has_phrases(header: Header, row: [Text]) -> Bool {
@@ -154,7 +155,7 @@ fn add_row(edit glossary: Glossary, header: Header, cells: [Text], line: Int) {
 
   var entry = Entry { line, phrases: Map<Wording, Phrase>() }
   for wording, column in header.columns {
-    if unicode.trim(cells[column]).is_empty() { continue }
+    if blanks.trim(cells[column]).is_empty() { continue }
     entry.phrases[wording] = phrases.parse(cells[column]) catch mistake {
       fail Refusal.at(line, "the {wording.name} phrase can't be used: {mistake.message}")
     }

@@ -1,11 +1,12 @@
 // A lesson's layout: its lines, their comments, and how indentation nests their blocks.
 import unicode
+import ./blanks
 import ./problems { Problem, Refusal }
 import ./syntax { Form }
 
 // A line's text is `before`, its block if it has one, and then `after`.
 pub data Line {
-  before: Text,  // The indentation, and any byte-order mark.
+  before: Text,  // The indentation, with any invisible characters, such as a byte-order mark.
   block: Placed?,
   after: Text,  // Trailing spaces, the comment and the line ending.
 }
@@ -13,7 +14,6 @@ pub data Line {
 // A block belongs to the nearest one above it that has a smaller depth.
 pub data Placed { depth: Size, form: Form }
 
-const byte_order_mark = "\u{feff}"
 const line_ends = ascii_set("\r\n")
 
 type BadIndent {}
@@ -63,19 +63,18 @@ pub fn parse(text: Str) -> List<Line> {
       lines.size == at and every done in 0..min(at, split.size - 1) { ends_with_break(lines[done]) }
     }
 
-    mark = if at == 0 and content.starts_with(byte_order_mark) { byte_order_mark } else { "" }
-    (indent, rest) = split_indent(content[mark.size..])
+    (before, rest) = blanks.split_start(content)
     prove is_one_line(content.bytes + ending.bytes)
     if rest.is_empty() or rest.starts_with(syntax.comment_mark) {
-      lines.push(Line { before: mark + indent, block: none, after: rest + ending })
+      lines.push(Line { before, block: none, after: rest + ending })
       continue
     }
 
     {
-      depth = nest(edit open_indents, indent)
+      depth = nest(edit open_indents, blanks.without_invisible(before))
       (form, after) = parse_block(rest)
       block = Placed { depth, form }
-      lines.push(Line { before: mark + indent, block, after: after + ending })
+      lines.push(Line { before, block, after: after + ending })
     } catch e {
       message = match e {
         BadIndent(_) => "the indentation doesn't line up with any block above"
@@ -111,13 +110,6 @@ fn split_lines(text: Str) -> List<(Str, Str)> {
 
   lines.push((rest, ""))
   lines
-}
-
-fn split_indent(text: Str) -> (Str, Str) {
-  claim result.0.bytes + result.1.bytes == text.bytes
-  claim every byte in result.0.bytes { byte <= ' ' or byte >= 128 }
-
-  unicode.split_prefix_where(text, c => c.is_space())
 }
 
 // Returns the depth of the next block. `open_indents` has the indentation of the last block and of

@@ -77,13 +77,15 @@ test "a tab never equals a space" {
 }
 
 // Layout is copied without being translated, so a letter or a full stop mustn't be taken for it.
-test "only spaces are set aside as layout" {
+test "only spaces, and invisible characters before a block, are set aside as layout" {
   for code in 0..=0xffff {
     c = Char.of(u32(code)) else continue
     if c is '(' | ')' | '[' | ']' | '"' | '\r' | '\n' { continue }
 
     line = parse("\n{c}a{c}")[1]
     layout = if c.is_space() { "{c}" } else { "" }
-    expect line.before == layout and line.after == layout
+    is_invisible = unicode.is_default_ignorable(c) and not c.is_unsafe_to_print()
+    expect line.before == if is_invisible { "{c}" } else { layout }
+    expect line.after == layout
   }
 }

@@ -1,5 +1,6 @@
 // One phrase of the glossary, such as `repeat {count} times`.
 import unicode
+import ./blanks
 import ./syntax
 
 // `words` has the text before each slot, and then that after the last, as the teachers spelled it.
@@ -53,17 +54,20 @@ spec fn text_before(words: [Text], names: [Text], count: Int) -> [u8] {
 
 // Refuses any phrase that, once it was written into a lesson, would be read as something else.
 pub fn parse(cell: Str) -> Phrase {
-  require not unicode.trim(cell).is_empty()
-  claim if succeeds { spells(unicode.trim(cell), result) }
+  require not blanks.trim(cell).is_empty()
+  claim if succeeds { spells(blanks.trim(cell), result) }
   claim if succeeds {
     every part in result.words { syntax.is_only_words(part) }
   }
 
-  text = unicode.trim(cell)
-  if text.chars.any(c => c.is_unsafe_to_print() or c == '\u{feff}') { fail Mistake.control }
+  text = blanks.trim(cell)
+  if text.chars.any(c => c.is_unsafe_to_print()) { fail Mistake.control }
   if text.find_in(syntax.brackets) is not none { fail Mistake.bracket }
-  if text.contains(syntax.comment_mark) or text.ends_with("/") { fail Mistake.slash }
-  if syntax.is_number(text) { fail Mistake.number }
+  if text.contains(syntax.comment_mark) { fail Mistake.slash }
+
+  seen = normalize(text)
+  if seen.contains(syntax.comment_mark) or seen.ends_with("/") { fail Mistake.slash }
+  if syntax.is_number(seen) { fail Mistake.number }
 
   prove every at in 1..text.size { not (text[at - 1] == '/' and text[at] == '/') } by {
     prove not appears_at(text, "//", at - 1)
@@ -119,4 +123,6 @@ pub fn known_key(words: [Text]) -> Key? { key_of(words) }
 
 // Keyboards differ in whether â is one character or two, and in the width of the spaces between
 // syllabics. Accents and case are kept, since they can tell two words apart.
-fn normalize(text: Str) -> Text { unicode.nfc(unicode.words(text).join(" ")) }
+fn normalize(text: Str) -> Text {
+  unicode.nfc(unicode.words(blanks.without_invisible(text)).join(" "))
+}

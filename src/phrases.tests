@@ -6,6 +6,11 @@ test "a phrase is split at its slots, and keeps the teachers' spelling" {
   expect phrase.text() == `{count}-wâw  {ᑮᑿᕀ} ` + "ᑳ\u{202f}ᐃᑘ"
 }
 
+test "an emoji keeps its invisible characters" {
+  text = each("➡\u{fe0f}", "🧑\u{200d}🏫 a", "1\u{fe0f}\u{20e3}")
+  expect parse(text).text() == text
+}
+
 test "punctuation and digits are words" {
   text = each(`{a} / {b}`, `item # of {a}`, `10 ^ {a}`, `{a} < {b}?`, `{a}{b}`, `-{a}`, `{a}`)
   expect parse(text).text() == text
@@ -21,7 +26,7 @@ test "a phrase can't use a lesson's own punctuation" {
   expect parse(each("a (b)", "a ]", `"a"`)) fails Mistake.bracket
   expect parse(each("a // b", "a /")) fails Mistake.slash
   expect parse(" -10 ") fails Mistake.number
-  expect parse(each("a\nb", "a\tb", "\u{feff}a")) fails Mistake.control
+  expect parse(each("a\nb", "a\tb", "\u{202e}a")) fails Mistake.control
 }
 
 test "spacing, slot names and the encoding of an accent don't change the key" {
@@ -39,15 +44,18 @@ test "spellings that only the teachers could call the same have different keys" 
 }
 
 // The program composes accents, so this compares by taking them apart.
-test "any other character is accepted, and only matches another encoding of itself" {
+test "any other character is accepted, and if it shows, only matches another encoding of itself" {
   var first_with_key = Map<Key, Text>()
   for code in 0..=0xffff {
     c = Char.of(u32(code)) else continue
-    if c is '(' | ')' | '[' | ']' | '{' | '}' | '"' | '\u{feff}' or c.is_unsafe_to_print() {
+    if c is '(' | ')' | '[' | ']' | '{' | '}' | '"' or c.is_unsafe_to_print() { continue }
+
+    spelling = "a{c}b"
+    if unicode.is_default_ignorable(c) {
+      expect key(spelling) == key("ab")
       continue
     }
 
-    spelling = "a{c}b"
     plain = if c.is_space() { "a b" } else { unicode.nfd(spelling) }
     expect key(spelling) == key(plain) and key(spelling) != key("ab")
     expect first_with_key.get_or_insert(key(spelling), plain) == plain
