@@ -43,3 +43,8 @@ test "every row that's wrong is reported" {
     "8: a quote isn't closed",
   ]
 }
+
+test "a first row that has the right names isn't blamed for them" {
+  expect complaints("syllabics,roman,english,\"notes\nᓇᑮ,nakî,stop,") == ["1: a quote isn't closed"]
+  expect complaints("syllabics,roman,english\rᓇᑮ,nakî,stop") == ["1: a CR isn't followed by an LF"]
+}
