@@ -243,6 +243,29 @@ test "the check lists just the empty cells and the shared phrases" (rows: Rows, 
   }
 }
 
+table Damage   | last_cell: Str | message: Str {
+  stray_quote  | `5" tall`      | "an unquoted cell contains a quote"
+  after_quote  | `"a" b`        | "there's text after a cell's closing quote"
+  lone_cr      | "a\rb"         | "a CR isn't followed by an LF"
+  second_title | "roman"        | "the first row has to name the columns"
+}
+
+test "a first row is refused for what's wrong with it, at its own line" (
+  sheet: Sheet,
+  damage: Damage,
+  blank_lines: Three,
+  rows_below: Three,
+) {
+  separator = [",", ";", "\t"][sheet.separator]
+  mark = if sheet.is_from_windows { "\u{feff}" } else { "" }
+  row = csv_row(sheet, ["syllabics", "roman", "english"], "notes").trim_end() + separator
+  text = mark + "\n".repeat(blank_lines) + row + damage.last_cell + "\n{row}".repeat(rows_below)
+  expect glossary_file.parse(text) fails refusal
+    and refusal.problems is [problem]
+    and problem.line == blank_lines + 1
+    and problem.message.starts_with(damage.message)
+}
+
 table Scrap | text: Str {
   word      | "a"
   digit     | "1"
