@@ -83,10 +83,7 @@ pub fn parse(text: Str) -> Glossary {
   }
 
   header = separators.filter_map(separator => read_header(text, separator)).first()
-    else fail Refusal.at(
-      1,
-      "the first row has to name the columns syllabics, roman and english, once each",
-    )
+    else fail why_no_header(text)
 
   var reader = csv.reader(text, header.separator)
   var glossary = Glossary.new(), problems = List<Problem>()
@@ -133,6 +130,15 @@ fn read_header(text: Str, separator: csv.Separator) -> Header? {
 
   if not Wording.all.all(wording => columns.has(wording)) { return none }
   Header { separator, titles: reader.row, columns }
+}
+
+fn why_no_header(text: Str) -> Refusal {
+  var reader = csv.reader(text, csv.guess_separator(text))
+  _ = reader.next() catch e { return Refusal.at(e.line, "{e.kind.message()}") }
+  Refusal.at(
+    reader.line,
+    "the first row has to name the columns syllabics, roman and english, once each",
+  )
 }
 
 fn add_row(edit glossary: Glossary, header: Header, cells: [Text], line: Int) {

@@ -28,7 +28,7 @@ test "a spreadsheet's export is read, with its notes and empty rows" {
 }
 
 test "the first row has to name each wording once" {
-  expect complaints(each("", "roman,english", "syllabics,roman,english,roman", "\"roman"))
+  expect complaints(each("", "roman,english", "syllabics,roman,english,roman"))
     == ["1: the first row has to name the columns syllabics, roman and english, once each"]
 }
 
@@ -44,7 +44,8 @@ test "every row that's wrong is reported" {
   ]
 }
 
-test "a first row that has the right names isn't blamed for them" {
+test "a first row that isn't valid CSV is refused for that, and not for its names" {
   expect complaints("syllabics,roman,english,\"notes\nᓇᑮ,nakî,stop,") == ["1: a quote isn't closed"]
   expect complaints("syllabics,roman,english\rᓇᑮ,nakî,stop") == ["1: a CR isn't followed by an LF"]
+  expect complaints("\"roman") == ["1: a quote isn't closed"]
 }
