@@ -55,3 +55,11 @@ test "a near miss is suggested, and never translated" {
   expect complaints(:roman, :english, "macihta")
     == [`1: no roman phrase matches "macihta". Did you mean the roman phrase "mâcihtâ"?`]
 }
+
+test "a refused line names the first few blocks that share its phrase, and counts the rest" {
+  glossary = glossary_file.parse("syllabics,roman,english" + "\n,TODO,".repeat(300))
+  message = `the roman phrase "TODO" could mean glossary line 2 or line 3 or line 4`
+    + " or 297 more, which the check command lists"
+  expect translate(glossary, :roman, :english, "TODO") fails refusal
+    and refusal == Refusal.at(1, message)
+}
