@@ -63,3 +63,21 @@ test "a refused line names the first few blocks that share its phrase, and count
   expect translate(glossary, :roman, :english, "TODO") fails refusal
     and refusal == Refusal.at(1, message)
 }
+
+// Each row is `pattern`, with its own number in place of #.
+fn message_size(pattern: Str, row_count: Int, from: Wording, to: Wording, lesson: Str) -> Int {
+  var rows = "syllabics,roman,english"
+  for row in 0..row_count { rows.add("\n" + pattern.replace("#", "{row}")) }
+  _ = translate(glossary_file.parse(rows), from, to, lesson) catch refusal {
+    return refusal.problems.sum(problem => problem.message.size)
+  }
+
+  0
+}
+
+test "no refusal gets longer as the glossary does" {
+  pattern = each("a#,a,", "a,a,a", "a#,A,a#")
+  lesson = each("a", "a0", "A0", "b")
+  (from, to) = (each(Wording.all), each(Wording.all))
+  expect message_size(pattern, 90, from, to, lesson) == message_size(pattern, 20, from, to, lesson)
+}
