@@ -45,5 +45,7 @@
   the stack. Indentation has no limit.
 - A refused lesson gets one message for each line that's wrong. Mistakes in brackets and indentation
   are reported first, and phrases once those are mended.
+- A refused line names the first three blocks that share its phrase, and counts the rest. The check
+  names them all.
 - An unknown phrase gets a hint if it matches one apart from accents, case, spaces and hyphens, or in
   another wording. A hint is never applied.

@@ -5,20 +5,24 @@ import ./glossary { Entry, EntryId, Glossary, Wording }
 import ./hints { Hints }
 import ./phrases
 
+// A lesson's every line may be refused for the same phrase, and all the rows may share it.
+const max_brief_readings = 3
+
 pub fn unreadable(glossary: Glossary, hints: Hints, wording: Wording, reason: Unreadable) -> Text {
   match reason {
     :unknown(words) => {
       message = "no {wording.name} phrase matches {quote(words)}"
       if hints.suggest(wording, words) is some(hint) { "{message}. {hint}" } else { message }
     }
-    :ambiguous(words) => ambiguous(glossary, wording, words)
+    :ambiguous(words) => ambiguous_in_brief(glossary, wording, words)
   }
 }
 
 pub fn unwritable(glossary: Glossary, wording: Wording, reason: Unwritable) -> Text {
   match reason {
     :missing(id) => missing(glossary, wording, id)
-    :ambiguous(id) => ambiguous(glossary, wording, glossary.entries[id].phrases[wording].words)
+    :ambiguous(id) =>
+      ambiguous_in_brief(glossary, wording, glossary.entries[id].phrases[wording].words)
   }
 }
 
@@ -28,6 +32,17 @@ pub fn missing(glossary: Glossary, wording: Wording, id: EntryId) -> Text {
 
 pub fn ambiguous(glossary: Glossary, wording: Wording, words: [Text]) -> Text {
   ids = glossary.readings(wording, phrases.key_of(words))
+  could_mean(glossary, wording, words, ids)
+}
+
+fn ambiguous_in_brief(glossary: Glossary, wording: Wording, words: [Text]) -> Text {
+  ids = glossary.readings(wording, phrases.key_of(words))
+  message = could_mean(glossary, wording, words, ids.first_items(max_brief_readings))
+  if ids.size <= max_brief_readings { return message }
+  "{message} or {ids.size - max_brief_readings} more, which the check command lists"
+}
+
+fn could_mean(glossary: Glossary, wording: Wording, words: [Text], ids: [EntryId]) -> Text {
   readings = ids.map(id => describe(glossary.entries[id], wording))
   "the {wording.name} phrase {quote(words)} could mean glossary {readings.join(" or ")}"
 }
