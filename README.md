@@ -83,7 +83,8 @@ starts a comment. Each slot is filled with one of these:
 - **The check** finds every missing translation and every shared phrase, once each and in order, and
   nothing else. If it finds nothing, a block can only be refused for having an unknown phrase.
 - **The commands.** `translate` prints the translation that was asked for and nothing else on standard
-  output, and no part of it if the lesson is refused. `check` only passes if it found nothing.
+  output, and no part of it if the lesson is refused. `check` looks at the glossary that was read,
+  and only passes if it found nothing.
 
 **Checked on every run:** the translation's text is parsed again before it's printed, and the program
 crashes unless that gives the very lines that were meant. The proofs about a whole lesson rely on

@@ -53,7 +53,9 @@ fn translate(options: Translate) {
     any translation.translate(loaded, from, to, lesson) returned translated {
       from == options.from
         and to == options.to
-        and (any load_glossary(_) returned same { identical(same, loaded) })
+        and (any load_glossary(named) returned same {
+          identical(named, options.glossary) and identical(same, loaded)
+        })
         and (any read_text(named) returned text {
           text == lesson and identical(named, options.lesson?.file())
         })
@@ -81,6 +83,12 @@ fn translate(options: Translate) {
 }
 
 fn check(file: cli.File) {
+  claim before audit.problems(checked) {
+    any load_glossary(named) returned loaded {
+      identical(named, file) and identical(loaded, checked)
+    }
+  }
+
   // Every problem is printed, and the check only passes if there are none.
   claim before print(text) {
     any audit.problems(_) returned found { text == listing(file, found) }
@@ -94,6 +102,9 @@ fn check(file: cli.File) {
     print returned _ and any audit.problems(_) returned found { not found.is_empty() }
   }
 
+  claim print.calls.size <= 1
+  claim never uses Stdout except [print]
+
   problems = audit.problems(load_glossary(file))
   print(listing(file, problems))
   if not problems.is_empty() { fail Stop.found_problems }
@@ -102,7 +113,9 @@ fn check(file: cli.File) {
 fn load_glossary(file: cli.File) -> Glossary {
   claim if succeeds {
     any glossary_file.parse(text) returned parsed {
-      read_text returned text and identical(result, parsed)
+      identical(result, parsed) and any read_text(named) returned contents {
+        contents == text and identical(named, some(file))
+      }
     }
   }
 
