@@ -72,6 +72,8 @@ starts a comment. Each slot is filled with one of these:
 - **The learner's text.** Reading and printing a lesson lose no character. No part of a name, a
   string or a comment is taken for a block's words, and a translation leaves all of them as they
   were, along with its numbers and indentation.
+- **Nothing is skipped.** All that's copied from outside a line's block is a comment, spaces and
+  invisible characters. A comment runs to the next LF or CR.
 - **The teachers' wording.** A translated block is spelled exactly as the glossary has it. A glossary
   that's accepted has one block for each row that has a phrase, with each phrase from the column
   that bears its wording's name. A phrase's words and slots, put back together, are that cell's
@@ -92,8 +94,7 @@ this check. That it never fails is only tested, with phrases of generated charac
 
 **Only tested,** since the proofs stop here:
 - Which spellings count as the same phrase or slot name. The proofs take the program's word for it.
-- That what's copied as indentation or trailing space is only spaces and invisible characters, and
-  that a number or a blank is never taken for a block.
+- That a number or a blank is never taken for a block.
 - How indentation nests blocks, and just which brackets, indentation and glossaries are refused as
   malformed.
 - The words of messages and hints, a glossary's line numbers, how the check's findings are printed,

@@ -12,12 +12,35 @@ pub fn without_invisible(text: Str) -> Text {
   unicode.split_where(text, is_invisible).join("")
 }
 
+// Whether there's nothing here to read.
+pub spec fn is_blank(text: [u8]) -> Bool {
+  every at in 0..text.size {
+    if utf8_whole(text, at) { is_blank_code(utf8_point(text, at)) }
+  }
+}
+
+// These are Unicode's White_Space and Default_Ignorable_Code_Point.
+spec fn is_blank_code(code: Int) -> Bool {
+  code is 9..=13 | 32 | 0x85 | 0xa0 | 0x1680 | 0x2000..=0x200a | 0x2028 | 0x2029 | 0x202f | 0x205f
+      | 0x3000
+    or unicode.is_default_ignorable_spec(code)
+}
+
 // Splits the text before its first character that's neither a space nor invisible.
 pub fn split_start(text: Str) -> (Str, Str) {
   claim result.0.bytes + result.1.bytes == text.bytes
   claim every byte in result.0.bytes { byte <= ' ' or byte >= 128 }
+  claim is_blank(result.0)
 
   unicode.split_prefix_where(text, c => c.is_space() or is_invisible(c))
+}
+
+// Splits the text after its last character that isn't a space.
+pub fn split_end(text: Str) -> (Str, Str) {
+  claim result.0.bytes + result.1.bytes == text.bytes
+  claim is_blank(result.1)
+
+  unicode.split_suffix_where(text, c => c.is_space())
 }
 
 // Removes what a lesson would take for layout. An invisible character at the end is kept, since it

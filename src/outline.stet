@@ -1,5 +1,4 @@
 // A lesson's layout: its lines, their comments, and how indentation nests their blocks.
-import unicode
 import ./blanks
 import ./problems { Problem, Refusal }
 import ./syntax { Form }
@@ -35,6 +34,16 @@ pub spec fn is_well_split(line: Line) -> Bool {
     }
 }
 
+// Whether all that can be read outside the line's block, which is left untranslated, is a comment.
+spec fn hides_no_words(line: Line) -> Bool {
+  blanks.is_blank(line.before) and is_blank_until_comment(line.after)
+}
+
+spec fn is_blank_until_comment(text: [u8]) -> Bool {
+  end = text.find_or_end('/')
+  blanks.is_blank(text[..end]) and (end == text.size or text[end..].starts_with("//"))
+}
+
 spec fn ends_with_break(line: Line) -> Bool { line.after.bytes.last() is some('\r' | '\n') }
 
 // Whether the only line break, if there is one, is at the end.
@@ -48,6 +57,7 @@ pub fn parse(text: Str) -> List<Line> {
   claim if succeeds {
     every at, line in result {
       is_well_split(line)
+        and hides_no_words(line)
         and is_one_line(line_text(line))
         and (ends_with_break(line) or at == result.size - 1)
     }
@@ -58,6 +68,7 @@ pub fn parse(text: Str) -> List<Line> {
   for at, (content, ending) in split {
     invariant if problems.is_empty() { text_of(lines) == rejoined(split[..at]) }
     invariant every line in lines { is_well_split(line) }
+    invariant every line in lines { hides_no_words(line) }
     invariant every line in lines { is_one_line(line_text(line)) }
     invariant if problems.is_empty() {
       lines.size == at and every done in 0..min(at, split.size - 1) { ends_with_break(lines[done]) }
@@ -127,6 +138,7 @@ fn nest(edit open_indents: List<Text>, indent: Str) -> Size {
 
 // The spaces before a comment belong to the learner's layout, and not to the block's words.
 fn parse_block(text: Str) -> (Form, Text) {
+  claim if succeeds { is_blank_until_comment(result.1) }
   claim if succeeds { syntax.text_of(result.0) + result.1.bytes == text.bytes }
   claim if succeeds {
     syntax.is_well_split(result.0) and not syntax.splits_comment(result.0.words, result.1)
@@ -134,7 +146,7 @@ fn parse_block(text: Str) -> (Form, Text) {
 
   (parsed, comment) = syntax.parse(text)
   last = parsed.arguments.size
-  (words, spaces) = unicode.split_suffix_where(parsed.words[last], c => c.is_space())
+  (words, spaces) = blanks.split_end(parsed.words[last])
   var form = parsed
   form.words[last] = words
   (form, spaces + comment)

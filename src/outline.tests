@@ -1,3 +1,5 @@
+import unicode
+
 fn depths(text: Str) -> List<Size> { parse(text).filter_map(line => line.block?.depth) }
 
 test depths {
