@@ -45,4 +45,17 @@ pub fn split_end(text: Str) -> (Str, Str) {
 
 // Removes what a lesson would take for layout. An invisible character at the end is kept, since it
 // may choose how the last symbol is drawn, as in an emoji.
-pub fn trim(text: Str) -> Str { unicode.trim(split_start(text).1) }
+pub fn trim(text: Str) -> Str {
+  claim any start: Text {
+    any end: Text { is_between_blanks(text, start, result, end) }
+  }
+
+  (start, rest) = split_start(text)
+  (middle, end) = split_end(rest)
+  prove is_between_blanks(text, start, middle, end)
+  middle
+}
+
+spec fn is_between_blanks(text: Str, start: Str, middle: Str, end: Str) -> Bool {
+  text.bytes == start.bytes + middle.bytes + end.bytes and is_blank(start) and is_blank(end)
+}
