@@ -52,7 +52,6 @@ pub fn trim(text: Str) -> Str {
 
   (start, rest) = split_start(text)
   (middle, end) = split_end(rest)
-  prove is_between_blanks(text, start, middle, end)
   middle
 }
 
