@@ -12,6 +12,16 @@
   decision about the language, and is left to the teachers.
 - **Is a partly translated lesson of use?** We took it that it isn't, since it couldn't be
   translated back. A lesson is translated whole or not at all.
+- **Should the check warn of different letters that look alike?** It doesn't, so two blocks may have
+  `ᐊᕽ` and `ᐊᕁ`, which some fonts draw the same. That would need the teachers' list of such letters.
+- **Is a word processor's soft line break a new line?** We took it that only LF and CR are, since
+  editors disagree about U+2028, U+2029, U+0085, vertical tabs and form feeds. So a comment runs on
+  past one of those, and what follows it is copied untranslated. In a phrase, one counts as a space.
+  The alternative is to refuse such lessons.
+- **Should a message give a spreadsheet's row number?** It gives the CSV file's line, which is larger
+  below a note that has several lines.
+- **What's a number?** The digits 0 to 9, with any points and commas, after an optional `+` or `-`.
+  So `(1 000)`, `(1e3)` and `(1/2)` are refused as unknown phrases.
 
 ## Rules that must always hold
 1. Translating a lesson there and back gives me the same blocks, nested in the same way.

@@ -41,6 +41,7 @@ the lines that stop it are listed. The program never changes a file.
 | 1 | The lesson can't be translated, or the check found something. |
 | 2 | The command line is wrong, a file can't be read, or the glossary is malformed. |
 | 3 | The output couldn't be written. |
+| 141 | The output's reader stopped early, as `head` does. |
 
 ## The glossary
 It's a spreadsheet saved as "CSV UTF-8", with a row for each block. The first row names the columns
@@ -102,5 +103,6 @@ this check. That it never fails is only tested, with phrases of generated charac
 
 Generated glossaries and lessons are compared with a separate model. They vary in separators, column
 order, quoting, the words of each phrase, and the characters of names, strings and comments. Nesting
-has a model of its own, and spelling and layout are tried on each character up to U+FFFF. A script
-takes 100,000 lines there and back with a glossary of 10,000 blocks.
+has a model of its own, and spelling and layout are tried on each character up to U+FFFF. Invisible
+characters are tried at each place in sample cells and a lesson. A script takes 100,000 lines there
+and back with a glossary of 10,000 blocks.

@@ -76,7 +76,7 @@ spec fn is_read_from(glossary: Glossary, text: Str, sheet: Sheet) -> Bool {
     and are_entries_for(glossary.entries, header, rows)
 }
 
-// Fails with a Refusal that lists each row that's wrong.
+// Fails with a Refusal that lists each row that's wrong, up to the first that isn't valid CSV.
 pub fn parse(text: Str) -> Glossary {
   claim if succeeds {
     any sheet: Sheet { is_read_from(result, text, sheet) }
