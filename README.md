@@ -78,8 +78,7 @@ starts a comment. Each slot is filled with one of these:
 - **The teachers' wording.** A translated block is spelled exactly as the glossary has it. A glossary
   that's accepted has one block for each row that has a phrase, with each phrase from the column
   that bears its wording's name. A phrase's words and slots, put back together, are that cell's
-  text, apart from the spaces around it, any invisible characters before it, and the spacing and
-  encoding of a slot's name.
+  text, apart from spaces and invisible characters around it, and the spelling of a slot's name.
 - **No guessing.** A phrase is only read or written if exactly one block has it.
 - **Refusals.** Once its brackets and indentation are accepted, a lesson is refused only for lines
   that need an unknown, missing or shared phrase. Just those lines are listed, once each and in order.
