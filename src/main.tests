@@ -29,6 +29,26 @@ test "a lesson that can't be translated prints only its problems, and exits with
   })
 }
 
+test "a lesson with a soft line break is refused, and not left untranslated" with scenarios {
+  (input, line, code) = each(
+    ("start // begin\u{b}move (10) steps\n", 1, "U+000B"),
+    ("// Wâpos\u{2028}start\u{2028}  move (10) steps\n", 1, "U+2028"),
+    ("start\n\u{c}  move (10) steps\n", 2, "U+000C"),
+  )
+  with_tool(() => {
+    stderr = "standard input:{line}: this line has a soft line break ({code})."
+      + " Use an ordinary line break.\n"
+    expect run_command(to_roman, input: input.bytes) == CommandResult { exit_code: 1, stderr }
+  })
+}
+
+test "a soft line break in a name or a string is kept" with scenarios {
+  with_tool(() => {
+    expect run_command(to_roman, input: "say \"a\u{b}b\" [c\u{2028}d] times // kept\n")
+      == CommandResult { stdout: "[c\u{2028}d]-wâw \"a\u{b}b\" itwê // kept\n" }
+  })
+}
+
 test "a message doesn't pass a lesson's control characters to the terminal" with scenarios {
   with_tool(() => {
     stderr = "standard input:1: no english phrase matches \"\u{fffd}c\"\n"
