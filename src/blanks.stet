@@ -26,6 +26,13 @@ spec fn is_blank_code(code: Int) -> Bool {
     or unicode.is_default_ignorable_spec(code)
 }
 
+// Whether there's anything here, apart from LF and CR, that an editor may show as a new line.
+pub spec fn has_soft_break(text: [u8]) -> Bool {
+  any at in 0..text.size {
+    utf8_whole(text, at) and utf8_point(text, at) is 0x0b | 0x0c | 0x85 | 0x2028 | 0x2029
+  }
+}
+
 // Splits the text before its first character that's neither a space nor invisible.
 pub fn split_start(text: Str) -> (Str, Str) {
   claim result.0.bytes + result.1.bytes == text.bytes

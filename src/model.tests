@@ -45,6 +45,7 @@ table Sample | text: Str {
   name       | "[kâ ᐅ]"
   odd_name   | "[ ka\u{302}  // (\" ]"
   string     | `"a\" ] // \\"`
+  broken     | "[\u{b}\u{c}\u{85}\u{2028}\u{2029}]"
   number     | "( 007.0)"
   blank      | "()"
 }
@@ -77,6 +78,10 @@ data Step { node: Node, outdent: Three, aside: Text?, comment: (Comment, Text)?,
 type Steps = List<Step> where it.size <= 4
 
 fn on_one_line(text: Str) -> Text { text.replace("\r", "").replace("\n", "") }
+
+fn has_soft_break(text: Str) -> Bool {
+  text.chars.any(c => "\u{b}\u{c}\u{85}\u{2028}\u{2029}".chars.has(c))
+}
 
 fn spell_literal(literal: Literal) -> Text {
   match literal {
@@ -205,9 +210,12 @@ test "a lesson is translated there and back, unless a phrase is missing or share
   source = spell_lesson(rows, from, indent, steps)
   glossary = glossary_of(rows, sheet)
 
-  var blocked_lines = List<Int>(), line = 0
+  var broken_lines = List<Int>(), blocked_lines = List<Int>(), line = 0
   for step in steps {
     line += if step.aside is none { 1 } else { 2 }
+    if step.aside is some(aside) and has_soft_break(aside) { broken_lines.push(line - 1) }
+    if step.comment is some((_, rest)) and has_soft_break(rest) { broken_lines.push(line) }
+
     is_blocked = rows_used(rows, step.node).any(id => {
       lookalikes(rows, id, from) != [id] or lookalikes(rows, id, to) != [id]
     })
@@ -215,12 +223,13 @@ test "a lesson is translated there and back, unless a phrase is missing or share
     if is_blocked { blocked_lines.push(line) }
   }
 
+  refused_lines = if broken_lines.is_empty() { blocked_lines } else { broken_lines }
   there = translation.translate(glossary, from, to, source) catch refusal {
-    expect refusal.problems.map(problem => problem.line) == blocked_lines
+    expect refusal.problems.map(problem => problem.line) == refused_lines
     return
   }
 
-  expect blocked_lines == []
+  expect refused_lines == []
   expect there == spell_lesson(rows, to, indent, steps)
   expect translation.translate(glossary, to, from, there) == source
 }

@@ -51,6 +51,13 @@ spec fn is_one_line(text: [u8]) -> Bool {
   every at in 0..text.size - 1 { text[at] is not '\r' | '\n' or text[at..] == "\r\n".bytes }
 }
 
+// Whether an editor may show this as several lines, other than by breaking a name or a string.
+spec fn has_soft_break(line: Line) -> Bool {
+  blanks.has_soft_break(line.before)
+    or (line.block is some(block) and syntax.has_soft_break(block.form))
+    or blanks.has_soft_break(line.after)
+}
+
 // Fails with a Refusal that lists each line whose brackets or indentation are wrong.
 pub fn parse(text: Str) -> List<Line> {
   claim if succeeds { text_of(result) == text.bytes }
@@ -59,6 +66,7 @@ pub fn parse(text: Str) -> List<Line> {
       is_well_split(line)
         and hides_no_words(line)
         and is_one_line(line_text(line))
+        and not has_soft_break(line)
         and (ends_with_break(line) or at == result.size - 1)
     }
   }

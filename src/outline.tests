@@ -91,3 +91,71 @@ test "only spaces, and invisible characters before a block, are set aside as lay
     expect line.after == layout
   }
 }
+
+table SoftBreak       | text: Str  | code: Str {
+  vertical_tab        | "\u{b}"    | "U+000B"
+  form_feed           | "\u{c}"    | "U+000C"
+  next_line           | "\u{85}"   | "U+0085"
+  line_separator      | "\u{2028}" | "U+2028"
+  paragraph_separator | "\u{2029}" | "U+2029"
+}
+
+// A part of a line, with # where a soft line break may go.
+table Spot     | text: Str      | keeps_break: Bool {
+  in_words     | "ᐃ#ᑘ"          | false
+  after_words  | "a #"          | false
+  in_number    | "(1#0)"        | false
+  by_number    | "( #-1)"       | false
+  in_blank     | "(#)"          | false
+  in_block     | "(a ((1) b#))" | false
+  inner_number | "(a (1#))"     | false
+  by_name      | "[a]#[b]"      | false
+  name         | "[a#]"         | true
+  string       | `"\" // #"`    | true
+  inner_name   | `(a ["#] b)`   | true
+}
+
+type Small = Int where 0 <= it < 4
+
+data DrawnLine {
+  outdent: Small,
+  in_indent: (Small, SoftBreak)?,
+  parts: List<(Spot, SoftBreak?)>,
+  comment: (Spot, SoftBreak?)?,  // Here nothing is a name or a string.
+}
+
+test "just the lines with a soft line break outside a name or a string are refused" (
+  drawn: List<DrawnLine>,
+) {
+  var text = "", depth = -1, problems = List<Problem>()
+  for at, line in drawn {
+    var written = "", breaks = List<SoftBreak>()
+    if not line.parts.is_empty() { depth = max(depth + 1 - line.outdent, 0) }
+    written.add("  ".repeat(max(depth, 0)))
+    if line.in_indent is some((place, soft)) {
+      written.insert(min(place, written.size), soft.text)
+      breaks.push(soft)
+    }
+
+    for (spot, soft) in line.parts {
+      written.add(spot.text.replace("#", soft?.text else ""))
+      if soft is some(found) and not spot.keeps_break { breaks.push(found) }
+    }
+
+    if line.comment is some((spot, soft)) {
+      written.add("// " + spot.text.replace("#", soft?.text else ""))
+      if soft is some(found) { breaks.push(found) }
+    }
+
+    text.add("{written}\n")
+    first = breaks.first() else continue
+    message = "this line has a soft line break ({first.code}). Use an ordinary line break."
+    problems.push(Problem { line: at + 1, message })
+  }
+
+  if problems.is_empty() {
+    expect print(parse(text)) == text
+  } else {
+    expect parse(text) fails refusal and refusal == Refusal { problems }
+  }
+}

@@ -2,6 +2,7 @@
 // glossary, so what counts as a learner's own text can't depend on the wording.
 import scan
 import unicode
+import ./blanks
 
 // A block as it's written. `words` has the text before each argument, and then that after the last,
 // so `move (10) steps` has the words "move " and " steps".
@@ -89,6 +90,16 @@ spec fn is_closing_quote(text: [u8], at: Int) -> Bool {
 // Whether the text ends with an odd number of backslashes.
 spec fn ends_in_escape(text: [u8]) -> Bool {
   text.last() == '\\' and not ends_in_escape(text[..text.size - 1])
+}
+
+// Whether the form, or one inside it, has a soft line break that isn't in a name or a string.
+pub spec fn has_soft_break(form: Form) -> Bool {
+  (any words in form.words { blanks.has_soft_break(words) }) or any argument in form.arguments {
+    match argument {
+      :literal(text) => text.get(0) is not some('[' | '"') and blanks.has_soft_break(text)
+      :nested(inner) => has_soft_break(inner)
+    }
+  }
 }
 
 // Reads the block that a line starts with. Also returns the rest, which is empty or a comment.
