@@ -14,10 +14,6 @@
   translated back. A lesson is translated whole or not at all.
 - **Should the check warn of different letters that look alike?** It doesn't, so two blocks may have
   `ᐊᕽ` and `ᐊᕁ`, which some fonts draw the same. That would need the teachers' list of such letters.
-- **Is a word processor's soft line break a new line?** We took it that only LF and CR are, since
-  editors disagree about U+2028, U+2029, U+0085, vertical tabs and form feeds. So a comment runs on
-  past one of those, and what follows it is copied untranslated. In a phrase, one counts as a space.
-  The alternative is to refuse such lessons.
 - **Should a message give a spreadsheet's row number?** It gives the CSV file's line, which is larger
   below a note that has several lines.
 - **What's a number?** The digits 0 to 9, with any points and commas, after an optional `+` or `-`.
@@ -32,6 +28,7 @@
 5. A phrase that could be read in two ways is never guessed at, and never written into my lesson.
 6. Checking a glossary lists every missing translation and every phrase that could be read in two
    ways, and nothing else.
+7. If my lesson is translated, no block was skipped because of how my editor broke the lines.
 
 ## Other rules
 - Two phrases could be read in two ways if they have the same words, with slots in the same places,
@@ -50,11 +47,15 @@
   endings (LF, CR LF or CR) and a byte-order mark are kept.
 - A block's indentation has to extend that of the block above it, or equal that of one around it.
   A tab never equals spaces. A line with only a comment may be indented anyhow.
-- A name ends at the first `]`. No argument runs over a line break.
+- A name ends at the first `]`. No argument runs over an LF or a CR.
+- A line that's refused for a soft line break names the first that's outside a name or a string.
+  The break doesn't count in that line's indentation, so the lines below aren't blamed for it.
+- A soft line break at either end of a glossary's phrase is dropped, like a space. Inside one it's
+  a control character.
 - Blocks on one line nest at most 1,000 deep, so that deeper input is refused and doesn't overflow
   the stack. Indentation has no limit.
-- A refused lesson gets one message for each line that's wrong. Mistakes in brackets and indentation
-  are reported first, and phrases once those are mended.
+- A refused lesson gets one message for each line that's wrong. Soft line breaks and mistakes in
+  brackets and indentation are reported first, and phrases once those are mended.
 - A refused line names the first three blocks that share its phrase, and counts the rest. The check
   names them all.
 - An unknown phrase gets a hint if it matches one apart from accents, case, spaces and hyphens, or in

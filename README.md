@@ -65,6 +65,13 @@ starts a comment. Each slot is filled with one of these:
 | a blank to fill in later | `()` | no |
 | another block | `(pick from (1) to (6))` | yes |
 
+Only LF, CR LF and CR end a line. A word processor may put in a **soft line break**, as for
+Shift+Enter, which looks like a new line but doesn't start one. Those are U+000B, U+000C, U+0085,
+U+2028 and U+2029. One that's inside a name or a string is kept. Anywhere else, even in a comment,
+it could hide a block, so the lesson is refused until you replace it:
+
+    lesson.txt:1: this line has a soft line break (U+000B). Use an ordinary line break.
+
 ## What's proved, and what's tested
 **Proved,** for any glossary and any lesson, in a run that doesn't crash:
 - **There and back.** A lesson that was translated is never refused on the way back. It then has the
@@ -74,14 +81,16 @@ starts a comment. Each slot is filled with one of these:
   string or a comment is taken for a block's words, and a translation leaves all of them as they
   were, along with its numbers and indentation.
 - **Nothing is skipped.** All that's copied from outside a line's block is a comment, spaces and
-  invisible characters. A comment runs to the next LF or CR.
+  invisible characters. A comment runs to the next LF or CR. A lesson that's translated has no soft
+  line break outside its names and strings.
 - **The teachers' wording.** A translated block is spelled exactly as the glossary has it. A glossary
   that's accepted has one block for each row that has a phrase, with each phrase from the column
   that bears its wording's name. A phrase's words and slots, put back together, are that cell's
   text, apart from spaces and invisible characters around it, and the spelling of a slot's name.
 - **No guessing.** A phrase is only read or written if exactly one block has it.
-- **Refusals.** Once its brackets and indentation are accepted, a lesson is refused only for lines
-  that need an unknown, missing or shared phrase. Just those lines are listed, once each and in order.
+- **Refusals.** Once its brackets, indentation and line breaks are accepted, a lesson is refused only
+  for lines that need an unknown, missing or shared phrase. Just those lines are listed, once each
+  and in order.
 - **The check** finds every missing translation and every shared phrase, once each and in order, and
   nothing else. If it finds nothing, a block can only be refused for having an unknown phrase.
 - **The commands.** `translate` prints the translation that was asked for and nothing else on standard
@@ -96,7 +105,7 @@ this check. That it never fails is only tested, with phrases of generated charac
 - Which spellings count as the same phrase or slot name. The proofs take the program's word for it.
 - That a number or a blank is never taken for a block.
 - How indentation nests blocks, and just which brackets, indentation and glossaries are refused as
-  malformed.
+  malformed. Likewise which lines are listed for a soft line break, and which break is named.
 - The words of messages and hints, a glossary's line numbers, how the check's findings are printed,
   reading the command line, which file is opened, and the exit codes.
 

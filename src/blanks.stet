@@ -33,6 +33,16 @@ pub spec fn has_soft_break(text: [u8]) -> Bool {
   }
 }
 
+pub fn is_soft_break(c: Char) -> Bool {
+  c is '\u{b}' | '\u{c}' | '\u{85}' | '\u{2028}' | '\u{2029}'
+}
+
+pub fn first_soft_break(text: Str) -> Char? {
+  claim (result is not none) == has_soft_break(text)
+
+  unicode.split_prefix_where(text, c => not is_soft_break(c)).1.chars.first()
+}
+
 // Splits the text before its first character that's neither a space nor invisible.
 pub fn split_start(text: Str) -> (Str, Str) {
   claim result.0.bytes + result.1.bytes == text.bytes

@@ -1,4 +1,5 @@
 // A lesson's layout: its lines, their comments, and how indentation nests their blocks.
+import unicode
 import ./blanks
 import ./problems { Problem, Refusal }
 import ./syntax { Form }
@@ -16,6 +17,7 @@ pub data Placed { depth: Size, form: Form }
 const line_ends = ascii_set("\r\n")
 
 type BadIndent {}
+type SoftBreak { character: Char }
 
 // A lesson's characters, in the order that they're written.
 pub spec fn text_of(lines: [Line]) -> [u8] { lines.flat_map(line => line_text(line)) }
@@ -58,7 +60,7 @@ spec fn has_soft_break(line: Line) -> Bool {
     or blanks.has_soft_break(line.after)
 }
 
-// Fails with a Refusal that lists each line whose brackets or indentation are wrong.
+// Fails with a Refusal that lists each line whose brackets, indentation or breaks are wrong.
 pub fn parse(text: Str) -> List<Line> {
   claim if succeeds { text_of(result) == text.bytes }
   claim if succeeds {
@@ -78,25 +80,28 @@ pub fn parse(text: Str) -> List<Line> {
     invariant every line in lines { is_well_split(line) }
     invariant every line in lines { hides_no_words(line) }
     invariant every line in lines { is_one_line(line_text(line)) }
+    invariant every line in lines { not has_soft_break(line) }
     invariant if problems.is_empty() {
       lines.size == at and every done in 0..min(at, split.size - 1) { ends_with_break(lines[done]) }
     }
 
     (before, rest) = blanks.split_start(content)
     prove is_one_line(content.bytes + ending.bytes)
-    if rest.is_empty() or rest.starts_with(syntax.comment_mark) {
-      lines.push(Line { before, block: none, after: rest + ending })
-      continue
-    }
-
     {
-      depth = nest(edit open_indents, blanks.without_invisible(before))
-      (form, after) = parse_block(rest)
-      block = Placed { depth, form }
-      lines.push(Line { before, block, after: after + ending })
+      line = if rest.is_empty() or rest.starts_with(syntax.comment_mark) {
+        Line { before, block: none, after: rest + ending }
+      } else {
+        depth = nest(edit open_indents, indent_of(before))
+        (form, after) = parse_block(rest)
+        Line { before, block: Placed { depth, form }, after: after + ending }
+      }
+
+      if line.first_soft_break() is some(character) { fail SoftBreak { character } }
+      lines.push(line)
     } catch e {
-      message = match e {
+      message: Text = match e {
         BadIndent(_) => "the indentation doesn't line up with any block above"
+        SoftBreak(found) => found.message()
         syntax.Mistake(mistake) => mistake.message
       }
 
@@ -129,6 +134,24 @@ fn split_lines(text: Str) -> List<(Str, Str)> {
 
   lines.push((rest, ""))
   lines
+}
+
+fn Line.first_soft_break(self) -> Char? {
+  claim (result is not none) == has_soft_break(self)
+
+  blanks.first_soft_break(@before)
+    else @block?.form.first_soft_break()
+    else blanks.first_soft_break(@after)
+}
+
+fn SoftBreak.message(self) -> Text {
+  code = Int(@character).hex(4).upper_ascii()
+  "this line has a soft line break (U+{code}). Use an ordinary line break."
+}
+
+// A soft line break is left out too, so that the lines below aren't blamed for this one's mistake.
+fn indent_of(before: Str) -> Text {
+  unicode.split_where(blanks.without_invisible(before), blanks.is_soft_break).join("")
 }
 
 // Returns the depth of the next block. `open_indents` has the indentation of the last block and of

@@ -1,5 +1,3 @@
-import unicode
-
 fn depths(text: Str) -> List<Size> { parse(text).filter_map(line => line.block?.depth) }
 
 test depths {
@@ -27,6 +25,11 @@ test "every line that's wrong is reported" {
     Problem { line: 5, message: bad_indent },
   ]
   expect parse("a\n    b\n  c\n    d (\n\te\n") fails refusal and refusal == Refusal { problems }
+}
+
+test "soft line breaks are reported along with brackets and indentation, once for each line" {
+  expect parse("a\n  \u{c}  b (\n    c\r  d\r\n// \u{b}\u{b}\ne ]\nf [\u{b}") fails refusal
+    and refusal.problems.map(problem => problem.line) == [2, 4, 5, 6, 7]
 }
 
 table Piece | text: Str {
@@ -84,6 +87,11 @@ test "only spaces, and invisible characters before a block, are set aside as lay
     c = Char.of(u32(code)) else continue
     if c is '(' | ')' | '[' | ']' | '"' | '\r' | '\n' { continue }
 
+    if Break.all.any(soft => soft.text == "{c}") {
+      expect parse("\n{c}a{c}") fails Refusal { .. }
+      continue
+    }
+
     line = parse("\n{c}a{c}")[1]
     layout = if c.is_space() { "{c}" } else { "" }
     is_invisible = unicode.is_default_ignorable(c) and not c.is_unsafe_to_print()
@@ -92,7 +100,7 @@ test "only spaces, and invisible characters before a block, are set aside as lay
   }
 }
 
-table SoftBreak       | text: Str  | code: Str {
+table Break           | text: Str  | code: Str {
   vertical_tab        | "\u{b}"    | "U+000B"
   form_feed           | "\u{c}"    | "U+000C"
   next_line           | "\u{85}"   | "U+0085"
@@ -119,9 +127,9 @@ type Small = Int where 0 <= it < 4
 
 data DrawnLine {
   outdent: Small,
-  in_indent: (Small, SoftBreak)?,
-  parts: List<(Spot, SoftBreak?)>,
-  comment: (Spot, SoftBreak?)?,  // Here nothing is a name or a string.
+  in_indent: (Small, Break)?,
+  parts: List<(Spot, Break?)>,
+  comment: (Spot, Break?)?,  // Here nothing is a name or a string.
 }
 
 test "just the lines with a soft line break outside a name or a string are refused" (
@@ -129,7 +137,7 @@ test "just the lines with a soft line break outside a name or a string are refus
 ) {
   var text = "", depth = -1, problems = List<Problem>()
   for at, line in drawn {
-    var written = "", breaks = List<SoftBreak>()
+    var written = "", breaks = List<Break>()
     if not line.parts.is_empty() { depth = max(depth + 1 - line.outdent, 0) }
     written.add("  ".repeat(max(depth, 0)))
     if line.in_indent is some((place, soft)) {

@@ -29,6 +29,12 @@ test "a phrase can't use a lesson's own punctuation" {
   expect parse(each("a\nb", "a\tb", "\u{202e}a")) fails Mistake.control
 }
 
+test "a soft line break is dropped at either end of a cell, and refused inside it" {
+  soft = each("\u{b}", "\u{c}", "\u{85}", "\u{2028}", "\u{2029}")
+  expect parse("{soft}a b{soft}").text() == "a b"
+  expect parse("a{soft}b") fails Mistake.control
+}
+
 test "spacing, slot names and the encoding of an accent don't change the key" {
   expect key(`{a}-wâw ᑳ ᐃᑘ`) == key(`{b} -wa` + "\u{302}w   ᑳ\u{202f}ᐃᑘ")
 }

@@ -223,6 +223,23 @@ pub fn is_number(text: Str) -> Bool {
   digits.bytes.all(byte => number_marks.has(byte)) and digits.bytes.any(byte => byte.is_digit())
 }
 
+// Leaves out names and strings, which may have any characters.
+pub fn Form.first_soft_break(self) -> Char? {
+  claim (result is not none) == has_soft_break(self)
+
+  for at, argument in @arguments {
+    found = blanks.first_soft_break(@words[at]) else match argument {
+      :literal(text) if text.get(0) is some('[' | '"') => none
+      :literal(number) => blanks.first_soft_break(number)
+      :nested(form) => form.first_soft_break()
+    }
+
+    if found is not none { return found }
+  }
+
+  blanks.first_soft_break(@words[@arguments.size])
+}
+
 pub fn Form.print(self, edit output: Text) {
   claim output.bytes == (old output).bytes + text_of(self)
 
