@@ -89,6 +89,32 @@ test "check lists a glossary's gaps, and exits with 1 if it has any" with scenar
   })
 }
 
+const with_long_note = "english,roman,syllabics,notes\nstart,mâcihtâ,ᒫᒋᐦᑖ,\"one\ntwo\nthree\"\n"
+
+test "a message gives the spreadsheet's row, even below a note of several lines" with scenarios {
+  with_tool(() => {
+    rows = "jump,kwâskohti,,\n\n,,,\"Endings\r\nstill to agree\"\nstop,nakî,ᓇᑮ,\npause,nakî,ᓇᑮ,\n"
+    write_file("g.csv", with_long_note + rows)
+    stdout = """
+      g.csv:3: there's no syllabics phrase for glossary row 3 ("jump", "kwâskohti")
+      g.csv:6: the syllabics phrase "ᓇᑮ" could mean glossary row 6 ("stop", "nakî") or row 7 ("pause", "nakî")
+      g.csv:6: the roman phrase "nakî" could mean glossary row 6 ("stop", "ᓇᑮ") or row 7 ("pause", "ᓇᑮ")
+
+      """
+    expect run_command("check g.csv") == CommandResult { exit_code: 1, stdout }
+  })
+}
+
+test "a malformed row is named by its row, but invalid CSV by its line" with scenarios {
+  with_tool(() => {
+    write_file("g.csv", with_long_note + "jump \{,kwâskohti,,\nstop,\"nakî,,\n")
+    stderr = "g.csv:3: the english phrase can't be used: its braces don't pair up\n"
+      + "g.csv:6: a quote isn't closed\n"
+    expect run_command("check g.csv") == CommandResult { exit_code: 2, stderr }
+    expect run_command("{to_roman} in") == CommandResult { exit_code: 2, stderr }
+  })
+}
+
 test "a reader that goes away ends the tool with 141" with scenarios {
   with_tool(() => {
     process = start_command("{to_roman} in")
