@@ -163,10 +163,6 @@ fn glossary_of(rows: [Row], sheet: Sheet) -> glossary.Glossary {
   glossary_file.parse(text)
 }
 
-fn line_of(id: Int, sheet: Sheet) -> Int {
-  2 + id * if sheet.notes_at is none { 1 } else { 2 }
-}
-
 fn spell_node(rows: [Row], wording: Wording, node: Node) -> Text {
   var fillings: List<Text> = node.literals.map(literal => spell_literal(literal))
   for slot, inner in node.inner.first_items(3) {
@@ -238,17 +234,84 @@ test "the check lists just the empty cells and the shared phrases" (rows: Rows, 
   var expected = List<(Int, Text)>()
   for id in 0..rows.size {
     for wording in Wording.all {
-      line = line_of(id, sheet)
       alike = lookalikes(rows, id, wording)
-      if alike == [] { expected.push((line, "there's no {wording.name} phrase")) }
-      if alike.size > 1 and alike[0] == id { expected.push((line, "the {wording.name} phrase")) }
+      if alike == [] { expected.push((id + 2, "there's no {wording.name} phrase")) }
+      if alike.size > 1 and alike[0] == id { expected.push((id + 2, "the {wording.name} phrase")) }
     }
   }
 
   listed = audit.problems(glossary_of(rows, sheet))
   expect listed.size == expected.size
-  for at, (line, start) in expected {
-    expect listed[at].line == line and listed[at].message.starts_with(start)
+  for at, (row, start) in expected {
+    expect listed[at].line == row and listed[at].message.starts_with(start)
+  }
+}
+
+type RowKind = empty_line | no_phrases | complete | faulty
+
+table Fault   | roman: Str {
+  missing     | ""
+  shared      | "TODO"
+  bad_phrase  | "a ("
+  other_slots | `a {x}`
+  extra_cell  | "a"
+}
+
+// Line breaks that go in a row's note, and after its English phrase.
+table Filler | text: Str {
+  nothing    | ""
+  lf         | "\n"
+  crlf       | "\r\n"
+  empty_line | "\n\n"
+  cr         | "\r\r\n"
+  soft       | "\u{b}\u{2028}"
+}
+
+// The numbers that follow the word "row".
+fn rows_named(message: Str) -> List<Int> {
+  words = message.words().list()
+  List
+    .filled_by(words.size - 1, at => if words[at] == "row" { words[at + 1].to_int() } else { none })
+    .filter_map(number => number)
+}
+
+test "every message that points into the glossary gives the spreadsheet's row" (
+  sheet: Sheet,
+  blank_lines: Three,
+  drawn: List<(RowKind, Filler)>,
+  fault: Fault,
+) {
+  var text = if sheet.is_from_windows { "\u{feff}" } else { "" }, faulty = List<Int>()
+  ending = if sheet.is_from_windows { "\r\n" } else { "\n" }
+  text.add(ending.repeat(blank_lines) + csv_row(sheet, ["syllabics", "roman", "english"], "a\nb"))
+  for at, (kind, filler) in drawn + [(:faulty, :lf), (:faulty, :nothing)] {
+    row = blank_lines + 2 + at
+    (english, note) = ("do{row}{filler.text}", "\"{filler.text},;{filler.text}")
+    if kind is :faulty { faulty.push(row) }
+    if kind is :faulty and fault is :extra_cell { text.add([",", ";", "\t"][sheet.separator]) }
+    text.add(match kind {
+      :empty_line => ending
+      :no_phrases => csv_row(sheet, ["", "", filler.text], note)
+      :complete => csv_row(sheet, ["ᐅ{row}", "a{row}", english], note)
+      :faulty => csv_row(sheet, ["ᐅ{row}", fault.roman, english], note)
+    })
+  }
+
+  if fault is not :missing | :shared {
+    expect glossary_file.parse(text) fails refusal
+      and refusal.problems.map(problem => problem.line) == faulty
+    return
+  }
+
+  glossary = glossary_file.parse(text)
+  groups: List<List<Int>> = if fault is :shared { [faulty] } else { faulty.map(row => [row]) }
+  expect audit.problems(glossary).map(gap => (gap.line, rows_named(gap.message)))
+    == groups.map(rows => (rows[0], rows))
+
+  for rows in groups {
+    expect translation.translate(glossary, :english, :roman, "do{rows[0]}") fails refusal
+      and refusal.problems is [problem]
+      and rows_named(problem.message) == rows.first_items(3)
   }
 }
 
