@@ -14,8 +14,6 @@
   translated back. A lesson is translated whole or not at all.
 - **Should the check warn of different letters that look alike?** It doesn't, so two blocks may have
   `ᐊᕽ` and `ᐊᕁ`, which some fonts draw the same. That would need the teachers' list of such letters.
-- **Should a message give a spreadsheet's row number?** It gives the CSV file's line, which is larger
-  below a note that has several lines.
 - **What's a number?** The digits 0 to 9, with any points and commas, after an optional `+` or `-`.
   So `(1 000)`, `(1e3)` and `(1/2)` are refused as unknown phrases.
 
@@ -29,6 +27,7 @@
 6. Checking a glossary lists every missing translation and every phrase that could be read in two
    ways, and nothing else.
 7. If my lesson is translated, no block was skipped because of how my editor broke the lines.
+8. The row that a message names is the row that I see in my spreadsheet.
 
 ## Other rules
 - Two phrases could be read in two ways if they have the same words, with slots in the same places,

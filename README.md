@@ -28,9 +28,9 @@ Build it with `stet release -o out/lessons`. Then translate a lesson, from a fil
 List a glossary's missing translations, and its phrases that could be read in two ways:
 
     $ out/lessons check examples/glossary.csv
-    examples/glossary.csv:8: there's no syllabics phrase for glossary line 8 ("jump", "kwâskohti")
-    examples/glossary.csv:9: the syllabics phrase "ᓇᑮ" could mean glossary line 9 ("stop", "nakî") or line 10 ("pause", "nakî")
-    examples/glossary.csv:9: the roman phrase "nakî" could mean glossary line 9 ("stop", "ᓇᑮ") or line 10 ("pause", "ᓇᑮ")
+    examples/glossary.csv:8: there's no syllabics phrase for glossary row 8 ("jump", "kwâskohti")
+    examples/glossary.csv:9: the syllabics phrase "ᓇᑮ" could mean glossary row 9 ("stop", "nakî") or row 10 ("pause", "nakî")
+    examples/glossary.csv:9: the roman phrase "nakî" could mean glossary row 9 ("stop", "ᓇᑮ") or row 10 ("pause", "ᓇᑮ")
 
 A lesson that needs one of those, or has a phrase that isn't in the glossary, isn't translated, and
 the lines that stop it are listed. The program never changes a file.
@@ -52,6 +52,10 @@ It's a spreadsheet saved as "CSV UTF-8", with a row for each block. The first ro
 
 A slot is a name in braces. A block has the same slots in every wording, in any order, and a slot
 may touch a word. Leave a cell empty until it has a translation.
+
+Messages give the row that your spreadsheet shows, counting from 1 and including empty rows. Only
+text that isn't valid CSV, such as an unclosed quote, is reported by its line in the file, since
+that's mended in a text editor.
 
 ## A lesson
 It's UTF-8 text with one block on each line. Indent a block to put it inside the one above. `//`
@@ -106,7 +110,7 @@ this check. That it never fails is only tested, with phrases of generated charac
 - That a number or a blank is never taken for a block.
 - How indentation nests blocks, and just which brackets, indentation and glossaries are refused as
   malformed. Likewise which lines are listed for a soft line break, and which break is named.
-- The words of messages and hints, a glossary's line numbers, how the check's findings are printed,
+- The words of messages and hints, a glossary's row numbers, how the check's findings are printed,
   reading the command line, which file is opened, and the exit codes.
 
 Generated glossaries and lessons are compared with a separate model. They vary in separators, column

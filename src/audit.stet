@@ -53,10 +53,10 @@ spec fn is_real(glossary: Glossary, finding: Finding) -> Bool {
   }
 }
 
-// Whether the problem has the finding's line, and the message for its kind of gap and its wording.
+// Whether the problem has the finding's row, and the message for its kind of gap and its wording.
 spec fn reports(glossary: Glossary, problem: Problem, finding: Finding) -> Bool {
   entry = glossary.entries.get(finding.entry) else return false
-  problem.line == entry.line and match (finding.gap, entry.phrases.get(finding.wording)) {
+  problem.line == entry.row and match (finding.gap, entry.phrases.get(finding.wording)) {
     (:missing, _) => problem.message == messages.missing(glossary, finding.wording, finding.entry)
     (:ambiguous, some(phrase)) =>
       problem.message == messages.ambiguous(glossary, finding.wording, phrase.words)
@@ -74,7 +74,7 @@ fn problem_for(glossary: Glossary, finding: Finding) -> Problem {
     :ambiguous => messages.ambiguous(glossary, wording, entry.phrases[wording].words)
   }
 
-  Problem { line: entry.line, message }
+  Problem { line: entry.row, message }
 }
 
 fn findings(glossary: Glossary) -> List<Finding> {

@@ -7,23 +7,23 @@ fn listed(rows: [Text]) -> List<Text> {
 
 test "each empty cell is listed" {
   expect listed([", ,jump", "ᓇᑮ,nakî,"]) == [
-    `2: there's no syllabics phrase for glossary line 2 ("jump")`,
-    `2: there's no roman phrase for glossary line 2 ("jump")`,
-    `3: there's no english phrase for glossary line 3 ("ᓇᑮ", "nakî")`,
+    `2: there's no syllabics phrase for glossary row 2 ("jump")`,
+    `2: there's no roman phrase for glossary row 2 ("jump")`,
+    `3: there's no english phrase for glossary row 3 ("ᓇᑮ", "nakî")`,
   ]
 }
 
 test "phrases that differ only in slot names, spacing or encoding are listed once, together" {
   rows: List<Text> = [`a {x} {y},{x} â {y},d {x} {y}`, `b {x} {y},{y}â{x},e {x} {y}`]
   expect listed(rows + [`c {p} {q},{p} a` + "\u{302}" + ` {q},f {p} {q}`]) == [
-    `2: the roman phrase "{} â {}" could mean glossary line 2 ("a {x} {y}", "d {x} {y}")`
-      + ` or line 3 ("b {x} {y}", "e {x} {y}") or line 4 ("c {p} {q}", "f {p} {q}")`,
+    `2: the roman phrase "{} â {}" could mean glossary row 2 ("a {x} {y}", "d {x} {y}")`
+      + ` or row 3 ("b {x} {y}", "e {x} {y}") or row 4 ("c {p} {q}", "f {p} {q}")`,
   ]
 }
 
-test "a shared phrase names every block that has it, by its line if it has no other phrase" {
+test "a shared phrase names every block that has it, by its row if it has no other phrase" {
   expect listed(List.filled(5, ",a,"))[1]
-    == `2: the roman phrase "a" could mean glossary line 2 or line 3 or line 4 or line 5 or line 6`
+    == `2: the roman phrase "a" could mean glossary row 2 or row 3 or row 4 or row 5 or row 6`
 }
 
 test "phrases that a lesson can tell apart aren't listed" {
@@ -35,11 +35,11 @@ test "phrases that a lesson can tell apart aren't listed" {
 
 test "a soft hyphen doesn't hide a shared phrase" {
   expect listed(["a,nakî,stop", "b,na\u{ad}kî,pause"]) == [
-    `2: the roman phrase "nakî" could mean glossary line 2 ("a", "stop") or line 3 ("b", "pause")`,
+    `2: the roman phrase "nakî" could mean glossary row 2 ("a", "stop") or row 3 ("b", "pause")`,
   ]
 }
 
 test "a zero-width space isn't a translation" {
   expect listed(["\u{200b},nakî,stop"])
-    == [`2: there's no syllabics phrase for glossary line 2 ("nakî", "stop")`]
+    == [`2: there's no syllabics phrase for glossary row 2 ("nakî", "stop")`]
 }

@@ -3,8 +3,8 @@ import ./phrases { Key, Phrase }
 
 pub type Wording = syllabics | roman | english
 
-// One block. `line` is where the glossary's file has it, and a missing translation has no phrase.
-pub data Entry { line: Int, phrases: Map<Wording, Phrase> }
+// One block. `row` is where a spreadsheet shows it, and a missing translation has no phrase.
+pub data Entry { row: Int, phrases: Map<Wording, Phrase> }
 
 // An entry's place in `Glossary.entries`.
 pub type EntryId = Size

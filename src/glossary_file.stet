@@ -99,7 +99,7 @@ pub fn parse(text: Str) -> Glossary {
       invariant if problems.is_empty() { are_entries_for(glossary.entries, header, rows) }
 
       spec rows += [reader.row]
-      add_row(edit glossary, header, reader.row, reader.line) catch Refusal(refusal) {
+      add_row(edit glossary, header, reader.row, reader.row_number) catch Refusal(refusal) {
         problems.extend(refusal.problems)
       }
     }
@@ -136,12 +136,12 @@ fn why_no_header(text: Str) -> Refusal {
   var reader = csv.reader(text, csv.guess_separator(text))
   _ = reader.next() catch e { return Refusal.at(e.line, "{e.kind.message()}") }
   Refusal.at(
-    reader.line,
+    reader.row_number,
     "the first row has to name the columns syllabics, roman and english, once each",
   )
 }
 
-fn add_row(edit glossary: Glossary, header: Header, cells: [Text], line: Int) {
+fn add_row(edit glossary: Glossary, header: Header, cells: [Text], row: Int) {
   claim if fails Refusal(refusal) { not refusal.problems.is_empty() }
   claim if succeeds {
     if has_phrases(header, cells) {
@@ -156,21 +156,21 @@ fn add_row(edit glossary: Glossary, header: Header, cells: [Text], line: Int) {
   // A stray or missing comma would put a phrase under the wrong wording.
   if cells.size != header.titles.size {
     found = cells.size.with_noun("cell", "cells")
-    fail Refusal.at(line, "this row has {found}, but the first row has {header.titles.size}")
+    fail Refusal.at(row, "this row has {found}, but the first row has {header.titles.size}")
   }
 
-  var entry = Entry { line, phrases: Map<Wording, Phrase>() }
+  var entry = Entry { row, phrases: Map<Wording, Phrase>() }
   for wording, column in header.columns {
     if blanks.trim(cells[column]).is_empty() { continue }
     entry.phrases[wording] = phrases.parse(cells[column]) catch mistake {
-      fail Refusal.at(line, "the {wording.name} phrase can't be used: {mistake.message}")
+      fail Refusal.at(row, "the {wording.name} phrase can't be used: {mistake.message}")
     }
   }
 
   if entry.phrases.is_empty() { return }
   if not glossary.add(entry) {
     slots = entry.phrases.map((wording, phrase) => "{wording.name} has {slot_list(phrase)}")
-    fail Refusal.at(line, "every wording needs the same slots, but {slots.join(", ")}")
+    fail Refusal.at(row, "every wording needs the same slots, but {slots.join(", ")}")
   }
 }
 

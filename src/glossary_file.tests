@@ -22,7 +22,7 @@ test "a spreadsheet's export is read, with its notes and empty rows" {
   rows = "\u{feff}Roman ||English|Syllabics|\r\n|a heading|||\r\n\r\nêkwa||\"and, then\"| |\r\n"
   glossary = parse(rows.replace("|", each(",", ";", "\t")))
   [entry] = glossary.entries else panic("expected one entry")
-  expect entry.line == 4
+  expect entry.row == 4
   expect entry.phrases.map((wording, phrase) => (wording, phrase.text()))
     == [(:roman, "êkwa"), (:english, "and, then")]
 }

@@ -76,9 +76,9 @@ test "input that can't be used exits with 2" with scenarios {
 test "check lists a glossary's gaps, and exits with 1 if it has any" with scenarios {
   with_tool(() => {
     stdout = """
-      g.csv:8: there's no syllabics phrase for glossary line 8 ("jump", "kwâskohti")
-      g.csv:9: the syllabics phrase "ᓇᑮ" could mean glossary line 9 ("stop", "nakî") or line 10 ("pause", "nakî")
-      g.csv:9: the roman phrase "nakî" could mean glossary line 9 ("stop", "ᓇᑮ") or line 10 ("pause", "ᓇᑮ")
+      g.csv:8: there's no syllabics phrase for glossary row 8 ("jump", "kwâskohti")
+      g.csv:9: the syllabics phrase "ᓇᑮ" could mean glossary row 9 ("stop", "nakî") or row 10 ("pause", "nakî")
+      g.csv:9: the roman phrase "nakî" could mean glossary row 9 ("stop", "ᓇᑮ") or row 10 ("pause", "ᓇᑮ")
 
       """
     expect run_command("check g.csv") == CommandResult { exit_code: 1, stdout }

@@ -47,13 +47,13 @@ fn could_mean(glossary: Glossary, wording: Wording, words: [Text], ids: [EntryId
   "the {wording.name} phrase {quote(words)} could mean glossary {readings.join(" or ")}"
 }
 
-// Names a block by its line, and by its phrases in the wordings that aren't in question.
+// Names a block by its row, and by its phrases in the wordings that aren't in question.
 fn describe(entry: Entry, in_question: Wording) -> Text {
   others = entry.phrases.filter_map((wording, phrase) => {
     if wording == in_question { none } else { some("\"{phrase.text()}\"") }
   })
 
-  if others.is_empty() { "line {entry.line}" } else { "line {entry.line} ({others.join(", ")})" }
+  if others.is_empty() { "row {entry.row}" } else { "row {entry.row} ({others.join(", ")})" }
 }
 
 fn quote(words: [Text]) -> Text { "\"{unicode.trim(words.join(`{}`))}\"" }

@@ -38,16 +38,16 @@ test "layout is kept, and the spacing inside a phrase becomes the glossary's" {
 
 test "every line that can't be translated is reported" {
   expect complaints(:english, :syllabics, "start\n\n  jump\n  move ( hop (1) ) steps\n  pause") == [
-    `3: there's no syllabics phrase for glossary line 8 ("jump", "kwâskohti")`,
+    `3: there's no syllabics phrase for glossary row 8 ("jump", "kwâskohti")`,
     `4: no english phrase matches "hop {}"`,
-    `5: the syllabics phrase "ᓇᑮ" could mean glossary line 9 ("stop", "nakî")`
-      + ` or line 10 ("pause", "nakî")`,
+    `5: the syllabics phrase "ᓇᑮ" could mean glossary row 9 ("stop", "nakî")`
+      + ` or row 10 ("pause", "nakî")`,
   ]
 }
 
 test "a phrase with two readings isn't guessed at, even if both would be written alike" {
   expect complaints(:roman, :syllabics, "nakî") == [
-    `1: the roman phrase "nakî" could mean glossary line 9 ("stop", "ᓇᑮ") or line 10 ("pause", "ᓇᑮ")`,
+    `1: the roman phrase "nakî" could mean glossary row 9 ("stop", "ᓇᑮ") or row 10 ("pause", "ᓇᑮ")`,
   ]
 }
 
@@ -58,7 +58,7 @@ test "a near miss is suggested, and never translated" {
 
 test "a refused line names the first few blocks that share its phrase, and counts the rest" {
   glossary = glossary_file.parse("syllabics,roman,english" + "\n,TODO,".repeat(300))
-  message = `the roman phrase "TODO" could mean glossary line 2 or line 3 or line 4`
+  message = `the roman phrase "TODO" could mean glossary row 2 or row 3 or row 4`
     + " or 297 more, which the check command lists"
   expect translate(glossary, :roman, :english, "TODO") fails refusal
     and refusal == Refusal.at(1, message)

@@ -35,7 +35,7 @@ code=0
 test "$code" = 1
 test "$(wc -l < gaps)" -eq 10001
 test "$(grep 'no syllabics phrase' gaps | cut -d : -f 2)" = "$(seq 2 10001)"
-test "$(grep 'could mean' gaps | grep -o 'line [0-9]*' | cut -d ' ' -f 2)" = "$(seq 2 10001)"
+test "$(grep 'could mean' gaps | grep -o 'row [0-9]*' | cut -d ' ' -f 2)" = "$(seq 2 10001)"
 
 # Indentation has no limit.
 awk 'BEGIN { for (i = 0; i < 3000; i++) { print indent "do1 () to ()"; indent = indent " " } }' > stairs
