@@ -56,6 +56,15 @@ test "a near miss is suggested, and never translated" {
     == [`1: no roman phrase matches "macihta". Did you mean the roman phrase "mâcihtâ"?`]
 }
 
+const number_hint = "A number goes in parentheses, with only digits, points and commas after any"
+  + " + or -, as in (-2.5)."
+
+test "what's nearly a number is refused, and told what a number may have" {
+  text = each("1 000", "1/2", "1e3")
+  expect complaints(:english, :roman, "move ({text}) steps")
+    == ["1: no english phrase matches \"{text}\". {number_hint}"]
+}
+
 test "a refused line names the first few blocks that share its phrase, and counts the rest" {
   glossary = glossary_file.parse("syllabics,roman,english" + "\n,TODO,".repeat(300))
   message = `the roman phrase "TODO" could mean glossary row 2 or row 3 or row 4`
