@@ -65,6 +65,33 @@ test "what's nearly a number is refused, and told what a number may have" {
     == ["1: no english phrase matches \"{text}\". {number_hint}"]
 }
 
+table Numeral | text: Str   | is_allowed: Bool {
+  digit       | "7"         | true
+  point       | "."         | true
+  comma       | ","         | true
+  space       | " 0"        | false
+  thin_space  | "\u{202f}0" | false
+  slash       | "/2"        | false
+  letter      | "e"         | false
+  sign        | "-"         | false
+  percent     | "%"         | false
+  other_digit | "٣"         | false
+}
+
+test "a number is only refused for breaking the hint's rule, and is accepted once it's followed" (
+  rest: List<Numeral>,
+  has_parentheses: Bool,
+) {
+  start = each("1", "-1", "+1")
+  typed = start + rest.map(numeral => numeral.text).join("")
+  mended = start + rest.filter(numeral => numeral.is_allowed).map(numeral => numeral.text).join("")
+  expect with_sample(:english, :roman, "move ({mended}) steps") == "({mended}) tahkoskê"
+  if has_parentheses and typed == mended { return }
+
+  lesson = if has_parentheses { "move ({typed}) steps" } else { "move {typed} steps" }
+  expect complaints(:english, :roman, lesson) is [complaint] and complaint.ends_with(number_hint)
+}
+
 test "a refused line names the first few blocks that share its phrase, and counts the rest" {
   glossary = glossary_file.parse("syllabics,roman,english" + "\n,TODO,".repeat(300))
   message = `the roman phrase "TODO" could mean glossary row 2 or row 3 or row 4`
