@@ -27,7 +27,8 @@ pub fn Hints.suggest(self, expected: Wording, words: [Text]) -> Text? {
   }
 
   if words.any(part => part.bytes.any(byte => byte.is_digit())) {
-    return "A number goes in parentheses, as in (10)."
+    return "A number goes in parentheses, with only digits, points and commas after any + or -,"
+      + " as in (-2.5)."
   }
 
   none

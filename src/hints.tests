@@ -15,7 +15,7 @@ test hint {
   :english, "ᒦᓇ"             => `Did you mean the syllabics phrase "ᒦᓇ"?`
   :english, "Mina"           => `Did you mean the english phrase "mina"?`
   :roman, "Mina"             => `Did you mean the roman phrase "mîna"?`
-  :english, "repeat 2 times" => "A number goes in parentheses, as in (10)."
+  :english, "repeat 2 times" => "A number goes in parentheses, with only digits, points and commas after any + or -, as in (-2.5)."
   :english, "repeat times"   => none
   :syllabics, "ᒥᓇ"           => none
 }
