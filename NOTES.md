@@ -14,8 +14,6 @@
   translated back. A lesson is translated whole or not at all.
 - **Should the check warn of different letters that look alike?** It doesn't, so two blocks may have
   `ᐊᕽ` and `ᐊᕁ`, which some fonts draw the same. That would need the teachers' list of such letters.
-- **What's a number?** The digits 0 to 9, with any points and commas, after an optional `+` or `-`.
-  So `(1 000)`, `(1e3)` and `(1/2)` are refused as unknown phrases.
 
 ## Rules that must always hold
 1. Translating a lesson there and back gives me the same blocks, nested in the same way.
@@ -28,6 +26,7 @@
    ways, and nothing else.
 7. If my lesson is translated, no block was skipped because of how my editor broke the lines.
 8. The row that a message names is the row that I see in my spreadsheet.
+9. Every number that I write by the rule is copied exactly, however long it is.
 
 ## Other rules
 - Two phrases could be read in two ways if they have the same words, with slots in the same places,
@@ -46,6 +45,8 @@
   endings (LF, CR LF or CR) and a byte-order mark are kept.
 - A block's indentation has to extend that of the block above it, or equal that of one around it.
   A tab never equals spaces. A line with only a comment may be indented anyhow.
+- A number has at least one of the digits 0 to 9, and may have spaces around it in its parentheses.
+  `(1 000)`, `(1e3)` and `(1/2)` aren't numbers, and are refused unless the glossary has that phrase.
 - A name ends at the first `]`. No argument runs over an LF or a CR.
 - A line that's refused for a soft line break names the first that's outside a name or a string.
   The break doesn't count in that line's indentation, so the lines below aren't blamed for it.

@@ -65,7 +65,7 @@ starts a comment. Each slot is filled with one of these:
 |-|-|-|
 | a learner's name for something | `[my score]` | no |
 | a string, with `\"` for a quote and `\\` for a backslash | `"tânisi"` | no |
-| a number | `(10)`, `(-2.5)` | no |
+| a number: digits, points and commas after any `+` or `-` | `(10)`, `(-2.5)` | no |
 | a blank to fill in later | `()` | no |
 | another block | `(pick from (1) to (6))` | yes |
 
@@ -84,6 +84,9 @@ it could hide a block, so the lesson is refused until you replace it:
 - **The learner's text.** Reading and printing a lesson lose no character. No part of a name, a
   string or a comment is taken for a block's words, and a translation leaves all of them as they
   were, along with its numbers and indentation.
+- **Numbers.** In parentheses, digits with any points and commas, after an optional sign, are read
+  as a number, however long they are, and nothing else is. A number or a blank is never taken for a
+  block.
 - **Nothing is skipped.** All that's copied from outside a line's block is a comment, spaces and
   invisible characters. A comment runs to the next LF or CR. A lesson that's translated has no soft
   line break outside its names and strings.
@@ -107,7 +110,6 @@ this check. That it never fails is only tested, with phrases of generated charac
 
 **Only tested,** since the proofs stop here:
 - Which spellings count as the same phrase or slot name. The proofs take the program's word for it.
-- That a number or a blank is never taken for a block.
 - How indentation nests blocks, and just which brackets, indentation and glossaries are refused as
   malformed. Likewise which lines are listed for a soft line break, and which break is named.
 - The words of messages and hints, a glossary's row numbers, how the check's findings are printed,
@@ -117,4 +119,4 @@ Generated glossaries and lessons are compared with a separate model. They vary i
 order, quoting, the words of each phrase, and the characters of names, strings and comments. Nesting
 has a model of its own, and spelling and layout are tried on each character up to U+FFFF. Invisible
 characters are tried at each place in sample cells and a lesson. A script takes 100,000 lines there
-and back with a glossary of 10,000 blocks.
+and back with a glossary of 10,000 blocks, and a number of three million digits.

@@ -44,7 +44,8 @@ pub spec fn text_before(words: [Text], arguments: [Argument], count: Int) -> [u8
 }
 
 // Whether each name, string and number is whole in a literal, with none of it among the words, and
-// no literal has anything else. That goes for each form inside this one too.
+// no literal has anything else. That goes for each form inside this one too, and none of those is
+// really a number or a blank.
 pub spec fn is_well_split(form: Form) -> Bool {
   (every words in form.words { is_only_words(words) })
     and every argument in form.arguments { is_argument(argument) }
@@ -54,6 +55,7 @@ spec fn is_argument(argument: Argument) -> Bool {
   match argument {
     :literal(text) => is_literal(text)
     :nested(inner) => is_well_split(inner)
+      and not (inner.arguments.is_empty() and is_number_or_blank(inner.words[0]))
   }
 }
 
@@ -76,10 +78,19 @@ spec fn is_literal(text: Str) -> Bool {
   last > 0 and match text[0] {
     '[' => every at in 1..=last { (text[at] == ']') == (at == last) }
     '"' => every at in 1..=last { is_closing_quote(text, at) == (at == last) }
-    '(' => text[last] == ')' and every byte in unicode.trim(text[1..last]).bytes {
-      byte is '0'..='9' | '.' | ',' | '+' | '-'
-    }
+    '(' => text[last] == ')' and is_number_or_blank(text[1..last])
     else => false
+  }
+}
+
+spec fn is_number_or_blank(inside: Str) -> Bool {
+  unicode.trim(inside).is_empty() or spells_number(unicode.trim(inside))
+}
+
+// Digits, with any points and commas, after an optional sign.
+spec fn spells_number(text: [u8]) -> Bool {
+  (any byte in text { byte is '0'..='9' }) and every at, byte in text {
+    byte is '0'..='9' | '.' | ',' or (at == 0 and byte is '+' | '-')
   }
 }
 
@@ -182,12 +193,18 @@ fn eat_words(edit input: scan.Scanner) -> Text {
   }
 }
 
+spec fn starts_with_number_or_blank(text: Str) -> Bool {
+  end = text.find(')') else return false
+  text[0] == '(' and is_number_or_blank(text[1..end])
+}
+
 // Returns false, and consumes nothing, unless a literal comes next.
 fn eat_literal(edit input: scan.Scanner) -> Bool {
   proved require is_reading(input, input.text)
   claim is_reading(input, old input.text) and input.rest.size <= old input.rest.size
   claim if succeeds and not result { input.rest == old input.rest }
   claim if succeeds and result { is_literal(input.text_since(old input.offset())) }
+  claim if starts_with_number_or_blank(old input.rest) { succeeds and result }
 
   if input.eat("[") {
     _ = input.eat_until(']')
@@ -219,6 +236,8 @@ fn eat_literal(edit input: scan.Scanner) -> Bool {
 
 // Numbers are only copied, so any use of points and commas will do.
 pub fn is_number(text: Str) -> Bool {
+  claim result == spells_number(text)
+
   digits = text.strip_prefix("-") else text.trim_prefix("+")
   digits.bytes.all(byte => number_marks.has(byte)) and digits.bytes.any(byte => byte.is_digit())
 }

@@ -56,6 +56,26 @@ test "a near miss is suggested, and never translated" {
     == [`1: no roman phrase matches "macihta". Did you mean the roman phrase "mâcihtâ"?`]
 }
 
+test "a long number, or one with both points and commas, is copied exactly" {
+  number = each("(1,000,000.25)", "( -123456789012345678901234567890 )", "(+1.000,5)")
+  expect with_sample(:english, :roman, "move {number} steps\n") == "{number} tahkoskê\n"
+}
+
+type Mark = Int where 0 <= it < 12  // A digit, a point or a comma.
+
+test "every number that's written by the rule is copied exactly, at any depth" (
+  before: List<Mark>,
+  digit: Mark,
+  after: List<Mark>,
+  copies: u8,
+) {
+  marks = (before + [digit % 10] + after).map(mark => "{"0123456789.,"[mark..mark + 1]}").join("")
+  space = each("", " ")
+  number = "({space}{each("", "+", "-")}{marks.repeat(copies + 1)}{space})"
+  expect with_sample(:english, :roman, "say {number} (move {number} steps) times")
+    == "({number} tahkoskê)-wâw {number} itwê"
+}
+
 const number_hint = "A number goes in parentheses, with only digits, points and commas after any"
   + " + or -, as in (-2.5)."
 

@@ -37,6 +37,10 @@ test "$(wc -l < gaps)" -eq 10001
 test "$(grep 'no syllabics phrase' gaps | cut -d : -f 2)" = "$(seq 2 10001)"
 test "$(grep 'could mean' gaps | grep -o 'row [0-9]*' | cut -d ' ' -f 2)" = "$(seq 2 10001)"
 
+# A number has no limit.
+awk 'BEGIN { printf "do1 (-1"; for (i = 0; i < 1000000; i++) printf ",000"; print ".25) to ()" }' > number
+there_and_back number
+
 # Indentation has no limit.
 awk 'BEGIN { for (i = 0; i < 3000; i++) { print indent "do1 () to ()"; indent = indent " " } }' > stairs
 there_and_back stairs
