@@ -1,19 +1,7 @@
 # Notes
 
 ## Open questions about the spec
-- **The spec gives no file formats.** The glossary is a CSV file, since teachers can keep that in a
-  spreadsheet. A lesson has a block on each line, and every argument is in brackets or quotes, so a
-  learner's name can never be mistaken for a word of the glossary.
-- **No glossary came with the spec.** The program has no Cree of its own. The Cree in the samples
-  and tests is a placeholder that no speaker has reviewed.
-- **Which spellings count as the same?** Only those that differ in the width of a space, in spaces
-  beside a slot, in invisible characters, or in how Unicode encodes the same letter. So `â`, `ā`, `a`
-  and `Â` are four letters, and `ᐘ` isn't `ᐊ` with a separate dot. Treating any of those as one is a
-  decision about the language, and is left to the teachers.
-- **Is a partly translated lesson of use?** We took it that it isn't, since it couldn't be
-  translated back. A lesson is translated whole or not at all.
-- **Should the check warn of different letters that look alike?** It doesn't, so two blocks may have
-  `ᐊᕽ` and `ᐊᕁ`, which some fonts draw the same. That would need the teachers' list of such letters.
+None.
 
 ## Rules that must always hold
 1. Translating a lesson there and back gives me the same blocks, nested in the same way.
@@ -29,6 +17,16 @@
 9. Every number that I write by the rule is copied exactly, however long it is.
 
 ## Other rules
+- The file formats are those in README.md. Every argument is in brackets or quotes, so a learner's
+  name can never be mistaken for a word of the glossary.
+- The program has no Cree of its own. The Cree in the samples and tests stays marked as a
+  placeholder that no speaker has reviewed.
+- A lesson is translated whole or not at all.
+- Spellings count as the same only if they differ in the width of a space, in spaces beside a slot,
+  in invisible characters, or in how Unicode encodes the same letter. So `â`, `ā`, `a` and `Â` are
+  four letters, and `ᐘ` isn't `ᐊ` with a separate dot.
+- The check doesn't warn of different letters that look alike, such as `ᕽ` and `ᕁ`. Those are for
+  the teachers to judge.
 - Two phrases could be read in two ways if they have the same words, with slots in the same places,
   in the same wording. Slot names don't tell them apart, and two identical rows count too.
 - An invisible character, such as a soft hyphen or a zero-width space, doesn't count in a phrase or
@@ -46,7 +44,7 @@
 - A block's indentation has to extend that of the block above it, or equal that of one around it.
   A tab never equals spaces. A line with only a comment may be indented anyhow.
 - A number has at least one of the digits 0 to 9, and may have spaces around it in its parentheses.
-  `(1 000)`, `(1e3)` and `(1/2)` aren't numbers, and are refused unless the glossary has that phrase.
+  `(1 000)`, `(1e3)` and `(1/2)` aren't numbers, and are refused as unknown phrases.
 - A name ends at the first `]`. No argument runs over an LF or a CR.
 - A line that's refused for a soft line break names the first that's outside a name or a string.
   The break doesn't count in that line's indentation, so the lines below aren't blamed for it.
@@ -59,4 +57,5 @@
 - A refused line names the first three blocks that share its phrase, and counts the rest. The check
   names them all.
 - An unknown phrase gets a hint if it matches one apart from accents, case, spaces and hyphens, or in
-  another wording. A hint is never applied.
+  another wording. Failing that, one with a digit is told how to write a number. A hint is never
+  applied.
