@@ -84,9 +84,9 @@ it could hide a block, so the lesson is refused until you replace it:
 - **The learner's text.** Reading and printing a lesson lose no character. No part of a name, a
   string or a comment is taken for a block's words, and a translation leaves all of them as they
   were, along with its numbers and indentation.
-- **Numbers.** In parentheses, digits with any points and commas, after an optional sign, are read
-  as a number, however long they are, and nothing else is. A number or a blank is never taken for a
-  block.
+- **Numbers.** Once a line's brackets are accepted, whatever in parentheses is digits, with any
+  points and commas after an optional sign, is a number, however long it is. Nothing else is one.
+  A number or a blank is never taken for a block.
 - **Nothing is skipped.** All that's copied from outside a line's block is a comment, spaces and
   invisible characters. A comment runs to the next LF or CR. A lesson that's translated has no soft
   line break outside its names and strings.
@@ -118,5 +118,7 @@ this check. That it never fails is only tested, with phrases of generated charac
 Generated glossaries and lessons are compared with a separate model. They vary in separators, column
 order, quoting, the words of each phrase, and the characters of names, strings and comments. Nesting
 has a model of its own, and spelling and layout are tried on each character up to U+FFFF. Invisible
-characters are tried at each place in sample cells and a lesson. A script takes 100,000 lines there
-and back with a glossary of 10,000 blocks, and a number of three million digits.
+characters are tried at each place in sample cells and a lesson, and soft line breaks in each part of
+a line. Row numbers are tried on generated sheets with empty rows and cells of several lines. A
+script takes 100,000 lines there and back with a glossary of 10,000 blocks, and does the same for a
+number of three million digits.
