@@ -15,6 +15,11 @@ None.
 7. If my lesson is translated, no block was skipped because of how my editor broke the lines.
 8. The row that a message names is the row that I see in my spreadsheet.
 9. Every number that I write by the rule is copied exactly, however long it is.
+10. However I mix the teachers' spellings, a lesson that was translated can be translated back, with
+    or without a label, to the same blocks with every argument in its slot.
+11. Which accepted spelling I typed never changes the translation.
+12. I get the spelling that I asked for wherever the teachers gave one with a single reading, and
+    never one that they didn't write for that block.
 
 ## Other rules
 - The file formats are those in README.md. Every argument is in brackets or quotes, so a learner's
@@ -27,8 +32,16 @@ None.
   four letters, and `ᐘ` isn't `ᐊ` with a separate dot.
 - The check doesn't warn of different letters that look alike, such as `ᕽ` and `ᕁ`. Those are for
   the teachers to judge.
-- Two phrases could be read in two ways if they have the same words, with slots in the same places,
-  in the same wording. Slot names don't tell them apart, and two identical rows count too.
+- Two cells have the same phrase if they have the same words, with slots in the same places, in any
+  columns of one wording. Slot names don't tell them apart. The phrase could be read in two ways if
+  different rows have it, even identical rows, or if one row has it with its slots in different orders.
+- Labels are compared as slot names are, so `Macrons` isn't `macrons`. A label may have colons in it.
+  A message names a column as `roman:macrons`, however its title was spaced or its wording capitalized.
+- In `--from` and `--to`, the wording is in lower case with no spaces, with or without a label. An
+  empty label, as in `roman:`, is one that the glossary lacks. A column with no phrases still has its
+  label. Labels are checked before the lesson is read, and `--from`'s comes first.
+- A row with several bad phrases is refused for the first, taking the main columns before the
+  labelled ones. A first row with several bad labels is refused for the leftmost.
 - An invisible character, such as a soft hyphen or a zero-width space, doesn't count in a phrase or
   in indentation. A cell that has only those and spaces is empty, and those that start a cell are
   dropped. Any others in the glossary are written as they are.
@@ -57,5 +70,5 @@ None.
 - A refused line names the first three blocks that share its phrase, and counts the rest. The check
   names them all.
 - An unknown phrase gets a hint if it matches one apart from accents, case, spaces and hyphens, or in
-  another wording. Failing that, one with a digit is told how to write a number. A hint is never
-  applied.
+  another wording. The hint is the first such spelling in the first row that has one. Failing that,
+  a phrase with a digit is told how to write a number. A hint is never applied.
