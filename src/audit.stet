@@ -1,7 +1,8 @@
 // Finds the gaps in a glossary that would stop a lesson from being translated.
 part proofs/audit
 
-import ./glossary { EntryId, Glossary, Wording, is_complete, is_only_match, matches }
+import ./columns { Wording }
+import ./glossary { EntryId, Glossary, is_complete, is_only_match, matches }
 import ./messages
 import ./problems { Problem }
 

@@ -1,7 +1,8 @@
 // A block apart from any wording, and how it's read from one wording and written in another.
 part proofs/blocks
 
-import ./glossary { EntryId, Glossary, Wording, is_complete, is_only_match }
+import ./columns { Wording }
+import ./glossary { EntryId, Glossary, is_complete, is_only_match }
 import ./phrases { known_key }
 import ./syntax { Argument, Form }
 

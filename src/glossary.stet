@@ -1,7 +1,6 @@
 // The teachers' glossary: each block's phrase in each wording, and which blocks a phrase may mean.
+import ./columns { Column, Wording }
 import ./phrases { Key, Phrase }
-
-pub type Wording = syllabics | roman | english
 
 // One block. `row` is where a spreadsheet shows it, and a missing translation has no phrase.
 pub data Entry { row: Int, phrases: Map<Wording, Phrase> }
@@ -10,6 +9,7 @@ pub data Entry { row: Int, phrases: Map<Wording, Phrase> }
 pub type EntryId = Size
 
 pub type Glossary {
+  pub readonly columns: List<Column>,
   pub readonly entries: List<Entry> = [],
   ids_by_key: Map<(Wording, Key), List<EntryId>> = Map(),
 }
@@ -58,7 +58,7 @@ pub spec fn lists_matches(ids: [EntryId], entries: [Entry], wording: Wording, ke
     }
 }
 
-pub fn Glossary.new() -> Glossary { Glossary {} }
+pub fn Glossary.new(take columns: List<Column>) -> Glossary { Glossary { columns } }
 
 // Returns false, and adds nothing, unless all of the entry's phrases have the same slots.
 pub fn Glossary.add(edit self, take entry: Entry) -> Bool {

@@ -1,16 +1,18 @@
-// Reads the glossary from CSV, which has a row for each block and a column for each wording.
+// Reads the glossary from CSV, which has a row for each block and a column for each spelling.
 import csv
-import unicode
 import ./blanks
-import ./glossary { Entry, Glossary, Wording }
+import ./columns { Column, Wording }
+import ./glossary { Entry, Glossary }
 import ./phrases { Phrase }
 import ./problems { Problem, Refusal }
 
 // Spreadsheets use semicolons where numbers have a decimal comma, as in Quebec.
 const separators: [csv.Separator] = [',', ';', '\t']
 
-// `columns` has each wording's place in a row. Any other column is for the teachers' own notes.
-type Header { separator: csv.Separator, titles: List<Text>, columns: Map<Wording, Size> }
+// `columns` has the main columns and then the labelled ones, each from left to right. Any other
+// column is for the teachers' own notes.
+type Header { separator: csv.Separator, row: Int, titles: List<Text>, columns: List<PlacedColumn> }
+data PlacedColumn { at: Size, column: Column }
 
 // The file's cells, by the csv library's own definition.
 spec fn cells_in(text: Str, separator: u8) -> List<List<List<u8>>> {
@@ -21,24 +23,38 @@ spec fn is_row(row: [Text], cells: [List<u8>]) -> Bool {
   row.size == cells.size and every at in 0..row.size { row[at].bytes == cells[at] }
 }
 
-// Whether the titles are the file's first row, and each wording has the column that bears its name.
+// Whether the titles are the file's first row, and the columns are just those that they name.
 spec fn is_header_of(header: Header, text: Str) -> Bool {
   cells_in(text, header.separator).first() is some(first)
     and is_row(header.titles, first)
+    and are_columns_of(header.columns, header.titles)
     and every wording: Wording {
-      header.columns.get(wording) is some(column)
-        and header.titles.get(column) is some(title)
-        and names(title, wording)
+      any placed in header.columns { placed.column == Column { wording } }
     }
 }
 
-spec fn names(title: Str, wording: Wording) -> Bool {
-  unicode.trim(title).lower_ascii() == wording.name
+spec fn are_columns_of(found: [PlacedColumn], titles: [Text]) -> Bool {
+  (every placed: PlacedColumn {
+    found.has(placed)
+      == (titles.get(placed.at) is some(title) and columns.names(title, placed.column))
+  })
+    and every i in 0..found.size {
+      every j in 0..i { is_before(found[j], found[i]) }
+    }
+}
+
+spec fn is_before(a: PlacedColumn, b: PlacedColumn) -> Bool {
+  match (a.column.label, b.column.label) {
+    (none, some(_)) => true
+    (some(_), none) => false
+    else => a.at < b.at
+  }
 }
 
 // The row's cell for this wording, unless it's blank.
 spec fn cell_for(header: Header, row: [Text], wording: Wording) -> Str? {
-  cell = try row.get(try header.columns.get(wording))
+  placed = try header.columns.first_where(each => each.column == Column { wording })
+  cell = try row.get(placed.at)
   if cell.size > Size.max_items() { return none }  // Only a proof's text can be this long.
   if blanks.trim(cell).is_empty() { none } else { blanks.trim(cell) }
 }
@@ -84,9 +100,11 @@ pub fn parse(text: Str) -> Glossary {
 
   header = separators.filter_map(separator => read_header(text, separator)).first()
     else fail why_no_header(text)
+  check_labels(header)
 
   var reader = csv.reader(text, header.separator)
-  var glossary = Glossary.new(), problems = List<Problem>()
+  var glossary = Glossary.new(header.columns.map(placed => placed.column))
+  var problems = List<Problem>()
   spec var rows = List<List<Text>>()
   spec whole = cells_in(text, header.separator)
   {
@@ -119,17 +137,41 @@ fn read_header(text: Str, separator: csv.Separator) -> Header? {
   var reader = csv.reader(text, separator)
   _ = reader.next() catch csv.ParseError(_) { return none }
 
-  var columns = Map<Wording, Size>()
-  for column, title in reader.row {
-    invariant every wording, at in columns { at < column and names(reader.row[at], wording) }
-
-    wording = Wording.from_name(unicode.trim(title).lower_ascii()) else continue
-    if columns.has(wording) { return none }
-    columns[wording] = column
+  found = find_columns(reader.row)
+  for wording in Wording.all {
+    if found.count(placed => placed.column == Column { wording }) != 1 { return none }
   }
 
-  if not Wording.all.all(wording => columns.has(wording)) { return none }
-  Header { separator, titles: reader.row, columns }
+  Header { separator, row: reader.row_number, titles: reader.row, columns: found }
+}
+
+fn find_columns(titles: [Text]) -> List<PlacedColumn> {
+  claim are_columns_of(result, titles)
+
+  var main = List<PlacedColumn>(), labelled = List<PlacedColumn>()
+  for at, title in titles {
+    column = Column.from_title(title) else continue
+    placed = PlacedColumn { at, column }
+    if column.label is none { main.push(placed) } else { labelled.push(placed) }
+  }
+
+  main + labelled
+}
+
+fn check_labels(header: Header) {
+  var seen = Set<Column>()
+  for placed in header.columns {
+    column = placed.column
+    if column.label == "" {
+      fail Refusal.at(header.row, "the column {column.text()} needs a label after its colon")
+    }
+
+    if seen.has(column) {
+      fail Refusal.at(header.row, "the first row names the column {column.text()} twice")
+    }
+
+    seen.add(column)
+  }
 }
 
 fn why_no_header(text: Str) -> Refusal {
@@ -160,10 +202,11 @@ fn add_row(edit glossary: Glossary, header: Header, cells: [Text], row: Int) {
   }
 
   var entry = Entry { row, phrases: Map<Wording, Phrase>() }
-  for wording, column in header.columns {
-    if blanks.trim(cells[column]).is_empty() { continue }
-    entry.phrases[wording] = phrases.parse(cells[column]) catch mistake {
-      fail Refusal.at(row, "the {wording.name} phrase can't be used: {mistake.message}")
+  for placed in header.columns {
+    PlacedColumn { at, column } = placed
+    if column.label is not none or blanks.trim(cells[at]).is_empty() { continue }
+    entry.phrases[column.wording] = phrases.parse(cells[at]) catch mistake {
+      fail Refusal.at(row, "the {column.text()} phrase can't be used: {mistake.message}")
     }
   }
 

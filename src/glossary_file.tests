@@ -49,3 +49,25 @@ test "a first row that isn't valid CSV is refused for that, and not for its name
   expect complaints("syllabics,roman,english\rᓇᑮ,nakî,stop") == ["1: a CR isn't followed by an LF"]
   expect complaints("\"roman") == ["1: a quote isn't closed"]
 }
+
+test "labelled columns may be anywhere, and come after the main ones" {
+  row = "roman:b|english|notes: roman|English : b|roman|syllabics|roman:B|roman:a"
+  glossary = parse(row.replace("|", each(",", ";", "\t")))
+  expect glossary.columns.map(column => column.text())
+    == ["english", "roman", "syllabics", "roman:b", "english:b", "roman:B", "roman:a"]
+}
+
+test "a labelled column doesn't stand in for a main one" {
+  expect complaints("syllabics,roman:macrons,english")
+    == ["1: the first row has to name the columns syllabics, roman and english, once each"]
+}
+
+test "a label can't be empty, or used twice for a wording" {
+  (extra, message) = each(
+    ("roman:", "the column roman: needs a label after its colon"),
+    ("Roman : \u{200b}", "the column roman: needs a label after its colon"),
+    ("roman:â b|ROMAN: a\u{302}  b", "the first row names the column roman:â b twice"),
+  )
+  row = "\nsyllabics|roman|{extra}|english".replace("|", each(",", ";", "\t"))
+  expect complaints(row) == ["2: {message}"]
+}

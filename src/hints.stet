@@ -1,7 +1,8 @@
 // Suggests what was meant by a phrase that isn't in the glossary. A suggestion only ever goes into
 // a message, since an accent can make a different word.
 import text_search
-import ./glossary { Glossary, Wording }
+import ./columns { Wording }
+import ./glossary { Glossary }
 import ./phrases { Key }
 
 // The first phrase that has each rough spelling.

@@ -3,7 +3,8 @@ import cli
 import io
 import printf
 import ./audit
-import ./glossary { Glossary, Wording }
+import ./columns { Wording }
+import ./glossary { Glossary }
 import ./glossary_file
 import ./problems { Problem, Refusal }
 import ./translation

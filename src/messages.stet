@@ -1,7 +1,8 @@
 // Says why a block couldn't be read or written.
 import unicode
 import ./blocks { Unreadable, Unwritable }
-import ./glossary { Entry, EntryId, Glossary, Wording }
+import ./columns { Wording }
+import ./glossary { Entry, EntryId, Glossary }
 import ./hints { Hints }
 import ./phrases
 

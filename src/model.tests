@@ -2,7 +2,8 @@
 // parses anything: it starts from a tree, and spells that in each wording.
 import unicode
 import ./audit
-import ./glossary { Wording }
+import ./columns { Wording }
+import ./glossary
 import ./glossary_file
 import ./outline
 import ./translation

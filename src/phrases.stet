@@ -123,6 +123,6 @@ pub fn known_key(words: [Text]) -> Key? { key_of(words) }
 
 // Keyboards differ in whether â is one character or two, and in the width of the spaces between
 // syllabics. Accents and case are kept, since they can tell two words apart.
-fn normalize(text: Str) -> Text {
+pub fn normalize(text: Str) -> Text {
   unicode.nfc(unicode.words(blanks.without_invisible(text)).join(" "))
 }

@@ -2,7 +2,8 @@
 part proofs/translation
 
 import ./blocks { Block, Unreadable, Unwritable }
-import ./glossary { Glossary, Wording }
+import ./columns { Wording }
+import ./glossary { Glossary }
 import ./hints { Hints }
 import ./messages
 import ./outline { Line, Placed }

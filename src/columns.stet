@@ -1,0 +1,31 @@
+// The glossary's columns of phrases: a main one for each wording, and any others that have labels.
+import unicode
+import ./phrases
+
+pub type Wording = syllabics | roman | english
+
+// A wording's main column has no label.
+pub data Column { wording: Wording, label: Text? = none }
+
+// Whether the title is the column's wording, followed by a colon and its label if it has one.
+pub spec fn names(title: Str, column: Column) -> Bool {
+  (wording, label) = title.cut(':')
+  unicode.trim(wording).lower_ascii() == column.wording.name and match (label, column.label) {
+    (none, none) => true
+    (some(typed), some(kept)) => kept == phrases.normalize(typed)
+    else => false
+  }
+}
+
+// Returns none for a column of the teachers' own notes.
+pub fn Column.from_title(title: Str) -> Column? {
+  claim every column: Column { (result == column) == names(title, column) }
+
+  (name, label) = title.cut(':')
+  wording = try Wording.from_name(unicode.trim(name).lower_ascii())
+  Column { wording, label: label.map(typed => phrases.normalize(typed)) }
+}
+
+pub fn Column.text(self) -> Text {
+  if @label is some(label) { "{@wording.name}:{label}" } else { @wording.name }
+}
