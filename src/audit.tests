@@ -43,3 +43,15 @@ test "a zero-width space isn't a translation" {
   expect listed(["\u{200b},nakî,stop"])
     == [`2: there's no syllabics phrase for glossary row 2 ("nakî", "stop")`]
 }
+
+test "a row is quoted by its first spellings, in the order of the main columns" {
+  rows = [
+    "english:b,roman:b,syllabics,english,roman,syllabics:b",
+    `e {x},{x}a,,d {x},{x} a,ᐅ {x}`,
+    `f {x},{x}  a,ᐊ {x},,,ᐊ{x}`,
+  ]
+  expect problems(glossary_file.parse(rows.join("\n"))).map(problem => problem.message) == [
+    `the roman phrase "{} a" could mean glossary row 2 ("ᐅ {x}", "d {x}")`
+      + ` or row 3 ("ᐊ {x}", "f {x}")`,
+  ]
+}

@@ -2,7 +2,7 @@
 part proofs/blocks
 
 import ./columns { Wording }
-import ./glossary { EntryId, Glossary, is_complete, is_only_match }
+import ./glossary { EntryId, Glossary, Spelling, has_key, has_one_reading, is_complete }
 import ./phrases { known_key }
 import ./syntax { Argument, Form }
 
@@ -12,15 +12,15 @@ pub type Value = literal(Text) | nested(Block)
 
 pub type Unreadable = unknown(words: List<Text>) | ambiguous(words: List<Text>)
 
-pub type Unwritable = missing(EntryId) | ambiguous(EntryId)
+pub type Unwritable = missing(EntryId) | ambiguous(words: List<Text>)
 
-// Whether `form` can mean `block` and nothing else: its words match that block's phrase and no
-// other, and each of its arguments stands where the phrase has the slot that holds it.
+// Whether `form` can mean `block` and nothing else: its words match a spelling of that block which
+// has one reading, and each argument stands where that spelling has the slot that holds it.
 pub spec fn means(glossary: Glossary, wording: Wording, form: Form, block: Block) -> Bool {
-  key = known_key(form.words) else return false
-  if not is_only_match(glossary.entries, block.entry, wording, key) { return false }
+  spelling = matching_spelling(glossary, wording, form, block.entry) else return false
+  if not has_one_reading(glossary.entries, block.entry, spelling) { return false }
 
-  slots = glossary.entries[block.entry].phrases[wording].slots
+  slots = spelling.phrase.slots
   slots.size == form.arguments.size
     and (every slot, _ in block.arguments { slots.has(slot) })
     and every at in 0..slots.size {
@@ -32,10 +32,36 @@ pub spec fn means(glossary: Glossary, wording: Wording, form: Form, block: Block
     }
 }
 
-// Whether the form, and each form inside it, is spelled exactly as one of the teachers' phrases.
+pub spec fn matching_spelling(
+  glossary: Glossary,
+  wording: Wording,
+  form: Form,
+  id: EntryId,
+) -> Spelling? {
+  key = try known_key(form.words)
+  (try glossary.entries.get(id)).spellings.first_where(spelling => has_key(spelling, wording, key))
+}
+
+// Whether entry `id` has a spelling at this place, in this wording and with one reading.
+pub spec fn is_usable(glossary: Glossary, wording: Wording, id: Int, at: Int) -> Bool {
+  glossary.entries.get(id) is some(entry)
+    and entry.spellings.get(at) is some(spelling)
+    and spelling.column.wording == wording
+    and has_one_reading(glossary.entries, id, spelling)
+}
+
+// Whether this is the entry's first usable spelling.
+pub spec fn is_chosen(glossary: Glossary, wording: Wording, id: Int, at: Int) -> Bool {
+  is_usable(glossary, wording, id, at)
+    and every earlier in 0..at { not is_usable(glossary, wording, id, earlier) }
+}
+
+// Whether the form, and each form inside it, is exactly the spelling that's chosen for some block.
 pub spec fn is_teachers_wording(glossary: Glossary, wording: Wording, form: Form) -> Bool {
-  (any entry in glossary.entries {
-    entry.phrases.get(wording) is some(phrase) and phrase.words == form.words
+  (any id, entry in glossary.entries {
+    any at, spelling in entry.spellings {
+      is_chosen(glossary, wording, id, at) and spelling.phrase.words == form.words
+    }
   })
     and every argument in form.arguments {
       if argument is :nested(inner) { is_teachers_wording(glossary, wording, inner) }
@@ -45,16 +71,16 @@ pub spec fn is_teachers_wording(glossary: Glossary, wording: Wording, form: Form
 // Whether the block, and each block inside it, is in the glossary and fills just its own slots.
 pub spec fn fits(glossary: Glossary, block: Block) -> Bool {
   block.entry < glossary.entries.size
-    and (every _, phrase in glossary.entries[block.entry].phrases {
-      (every slot in phrase.slots { block.arguments.has(slot) })
-        and every slot, _ in block.arguments { phrase.slots.has(slot) }
+    and (every spelling in glossary.entries[block.entry].spellings {
+      (every slot in spelling.phrase.slots { block.arguments.has(slot) })
+        and every slot, _ in block.arguments { spelling.phrase.slots.has(slot) }
     })
     and every _, value in block.arguments {
       if value is :nested(inner) { fits(glossary, inner) }
     }
 }
 
-// Fails with Unreadable unless the form, and each form inside it, matches exactly one phrase.
+// Fails with Unreadable unless the form, and each form inside it, has exactly one reading.
 pub fn read(glossary: Glossary, wording: Wording, form: Form) -> Block {
   claim if succeeds {
     means(glossary, wording, form, result) and fits(glossary, result)
@@ -68,12 +94,13 @@ pub fn read(glossary: Glossary, wording: Wording, form: Form) -> Block {
     reason is :unknown(_)
   }
 
-  readings = glossary.readings(wording, phrases.key_of(form.words))
-  if readings.is_empty() { fail Unreadable.unknown(form.words) }
-  [entry] = readings else fail Unreadable.ambiguous(form.words)
+  used =
+    glossary.uses_of(wording, phrases.key_of(form.words)) else fail Unreadable.unknown(form.words)
+  if not used.has_one_reading { fail Unreadable.ambiguous(form.words) }
 
+  entry = used.ids[0]
   var arguments = Map<Text, Value>()
-  for at, slot in glossary.entries[entry].phrases[wording].slots {
+  for at, slot in glossary.entries[entry].spellings[used.first_at].phrase.slots {
     arguments[slot] = match form.arguments[at] {
       :literal(text) => :literal(text)
       :nested(inner) => :nested(read(glossary, wording, inner))
@@ -83,7 +110,7 @@ pub fn read(glossary: Glossary, wording: Wording, form: Form) -> Block {
   Block { entry, arguments }
 }
 
-// Fails with Unwritable unless the block, and each block inside it, has a phrase all of its own.
+// Fails with Unwritable unless the block, and each block inside it, has a usable spelling.
 pub fn write(glossary: Glossary, wording: Wording, block: Block) -> Form {
   proved require fits(glossary, block)
   claim if succeeds { means(glossary, wording, result, block) }
@@ -94,9 +121,8 @@ pub fn write(glossary: Glossary, wording: Wording, block: Block) -> Form {
 
   claim if is_complete(glossary.entries, wording) { succeeds }
 
-  entry = block.entry
-  phrase = glossary.entries[entry].phrases.get(wording) else fail Unwritable.missing(entry)
-  if glossary.readings(wording, phrase.key).size > 1 { fail Unwritable.ambiguous(entry) }
+  at = choose_spelling(glossary, wording, block.entry)
+  phrase = glossary.entries[block.entry].spellings[at].phrase
 
   var arguments = List<Argument>()
   for slot in phrase.slots {
@@ -107,6 +133,26 @@ pub fn write(glossary: Glossary, wording: Wording, block: Block) -> Form {
   }
 
   Form { words: phrase.words, arguments }
+}
+
+// Returns the place, among the entry's spellings, of the one to write.
+fn choose_spelling(glossary: Glossary, wording: Wording, id: EntryId) -> Int {
+  require id < glossary.entries.size
+  claim if succeeds { is_chosen(glossary, wording, id, result) }
+
+  entry = glossary.entries[id]
+  chosen = entry.spellings.find_where(spelling => {
+    spelling.column.wording == wording and is_unambiguous(glossary, spelling)
+  })
+
+  if chosen is some(at) { return at }
+  first = entry.first_spelling(wording) else fail Unwritable.missing(id)
+  fail Unwritable.ambiguous(first.phrase.words)
+}
+
+fn is_unambiguous(glossary: Glossary, spelling: Spelling) -> Bool {
+  glossary.uses_of(spelling.column.wording, spelling.phrase.key) is some(used)
+    and used.has_one_reading
 }
 
 // Whatever can be translated can be translated back, and is the same block at each stage.

@@ -35,5 +35,5 @@ test "a phrase that matches no block, or several, isn't read" {
 
 test "a block that has no phrase of its own isn't written" {
   expect reword(:english, :syllabics, "move (jump) steps") fails Unwritable.missing(6)
-  expect reword(:english, :roman, "pause") fails Unwritable.ambiguous(8)
+  expect reword(:english, :roman, "pause") fails Unwritable.ambiguous(["nakî"])
 }

@@ -2,7 +2,7 @@
 import csv
 import ./blanks
 import ./columns { Column, Wording }
-import ./glossary { Entry, Glossary }
+import ./glossary { Entry, Glossary, Spelling }
 import ./phrases { Phrase }
 import ./problems { Problem, Refusal }
 
@@ -51,26 +51,30 @@ spec fn is_before(a: PlacedColumn, b: PlacedColumn) -> Bool {
   }
 }
 
-// The row's cell for this wording, unless it's blank.
-spec fn cell_for(header: Header, row: [Text], wording: Wording) -> Str? {
-  placed = try header.columns.first_where(each => each.column == Column { wording })
-  cell = try row.get(placed.at)
+// The row's cell at this place, unless it's blank.
+spec fn cell_at(row: [Text], at: Size) -> Str? {
+  cell = try row.get(at)
   if cell.size > Size.max_items() { return none }  // Only a proof's text can be this long.
   if blanks.trim(cell).is_empty() { none } else { blanks.trim(cell) }
 }
 
 spec fn has_phrases(header: Header, row: [Text]) -> Bool {
-  any wording: Wording { cell_for(header, row, wording) is not none }
+  any placed in header.columns { cell_at(row, placed.at) is not none }
+}
+
+// Whether there's a spelling for each of these columns' cells that's filled, in order, and no
+// other.
+spec fn are_spellings_for(spellings: [Spelling], places: [PlacedColumn], row: [Text]) -> Bool {
+  filled = places.filter(placed => cell_at(row, placed.at) is not none)
+  spellings.size == filled.size and every at in 0..filled.size {
+    spellings[at].column == filled[at].column
+      and cell_at(row, filled[at].at) is some(cell)
+      and phrases.spells(cell, spellings[at].phrase)
+  }
 }
 
 spec fn is_entry_for(entry: Entry, header: Header, row: [Text]) -> Bool {
-  every wording: Wording {
-    match (entry.phrases.get(wording), cell_for(header, row, wording)) {
-      (none, none) => true
-      (some(phrase), some(cell)) => phrases.spells(cell, phrase)
-      else => false
-    }
-  }
+  are_spellings_for(entry.spellings, header.columns, row)
 }
 
 // Whether there's an entry for each row that has a phrase, in order, and no other.
@@ -87,6 +91,7 @@ spec fn is_read_from(glossary: Glossary, text: Str, sheet: Sheet) -> Bool {
   Sheet { header, rows } = sheet
   table_cells = cells_in(text, header.separator)
   is_header_of(header, text)
+    and glossary.columns == header.columns.map(placed => placed.column)
     and table_cells.size == rows.size + 1
     and (every at in 0..rows.size { is_row(rows[at], table_cells[at + 1]) })
     and are_entries_for(glossary.entries, header, rows)
@@ -184,6 +189,7 @@ fn why_no_header(text: Str) -> Refusal {
 }
 
 fn add_row(edit glossary: Glossary, header: Header, cells: [Text], row: Int) {
+  claim glossary.columns == old glossary.columns
   claim if fails Refusal(refusal) { not refusal.problems.is_empty() }
   claim if succeeds {
     if has_phrases(header, cells) {
@@ -201,18 +207,20 @@ fn add_row(edit glossary: Glossary, header: Header, cells: [Text], row: Int) {
     fail Refusal.at(row, "this row has {found}, but the first row has {header.titles.size}")
   }
 
-  var entry = Entry { row, phrases: Map<Wording, Phrase>() }
+  var entry = Entry { row, spellings: [] }
   for placed in header.columns {
     PlacedColumn { at, column } = placed
-    if column.label is not none or blanks.trim(cells[at]).is_empty() { continue }
-    entry.phrases[column.wording] = phrases.parse(cells[at]) catch mistake {
+    if blanks.trim(cells[at]).is_empty() { continue }
+    phrase = phrases.parse(cells[at]) catch mistake {
       fail Refusal.at(row, "the {column.text()} phrase can't be used: {mistake.message}")
     }
+
+    entry.spellings.push(Spelling { column, phrase })
   }
 
-  if entry.phrases.is_empty() { return }
+  if entry.spellings.is_empty() { return }
   if not glossary.add(entry) {
-    slots = entry.phrases.map((wording, phrase) => "{wording.name} has {slot_list(phrase)}")
+    slots = entry.spellings.map(each => "{each.column.text()} has {slot_list(each.phrase)}")
     fail Refusal.at(row, "every wording needs the same slots, but {slots.join(", ")}")
   }
 }

@@ -15,7 +15,7 @@ test "a phrase finds each block that has it, in its own wording only" {
   expect glossary.readings(:english, ["move", "steps"]) == [2]
   expect glossary.readings(:roman, ["move", "steps"]) == []
   expect glossary.readings(:syllabics, ["ᓇᑮ"]) == [7, 8]
-  expect not glossary.entries[6].phrases.has(:syllabics)
+  expect glossary.entries[6].first_spelling(:syllabics) is none
 }
 
 test "a spreadsheet's export is read, with its notes and empty rows" {
@@ -23,7 +23,7 @@ test "a spreadsheet's export is read, with its notes and empty rows" {
   glossary = parse(rows.replace("|", each(",", ";", "\t")))
   [entry] = glossary.entries else panic("expected one entry")
   expect entry.row == 4
-  expect entry.phrases.map((wording, phrase) => (wording, phrase.text()))
+  expect entry.spellings.map(spelling => (spelling.column.wording, spelling.phrase.text()))
     == [(:roman, "êkwa"), (:english, "and, then")]
 }
 
@@ -70,4 +70,13 @@ test "a label can't be empty, or used twice for a wording" {
   )
   row = "\nsyllabics|roman|{extra}|english".replace("|", each(",", ";", "\t"))
   expect complaints(row) == ["2: {message}"]
+}
+
+test "a labelled cell follows the same rules as the others, and a message names its column" {
+  rows = [`a {,,,b`, `{n} tahkoskē,,{count} tahkoskê,`, `a,,,{n} b`, `{y} a {x},,,{x} b {y}`]
+  expect complaints("Roman : macrons," + titles + rows.join("\n")) == [
+    `2: the roman:macrons phrase can't be used: its braces don't pair up`,
+    `3: every wording needs the same slots, but roman has {count}, roman:macrons has {n}`,
+    `4: every wording needs the same slots, but english has {n}, roman:macrons has none`,
+  ]
 }

@@ -2,7 +2,7 @@
 // a message, since an accent can make a different word.
 import text_search
 import ./columns { Wording }
-import ./glossary { Glossary }
+import ./glossary { Glossary, Spelling }
 import ./phrases { Key }
 
 // The first phrase that has each rough spelling.
@@ -11,8 +11,9 @@ pub type Hints { phrases: Map<(Wording, Text), Text> }
 pub fn Hints.new(glossary: Glossary) -> Hints {
   var hints = Hints { phrases: Map() }
   for entry in glossary.entries {
-    for wording, phrase in entry.phrases {
-      _ = hints.phrases.get_or_insert((wording, rough_spelling(phrase.key)), phrase.text())
+    for spelling in entry.spellings {
+      Spelling { column, phrase } = spelling
+      _ = hints.phrases.get_or_insert((column.wording, rough_spelling(phrase.key)), phrase.text())
     }
   }
 

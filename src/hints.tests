@@ -19,3 +19,10 @@ test hint {
   :english, "repeat times"   => none
   :syllabics, "ᒥᓇ"           => none
 }
+
+test "a hint draws on every spelling, and prefers a row's first" {
+  rows = "roman:macrons,english,roman,syllabics,english:other\nnakī,stop,nakî,,halt"
+  hints = Hints.new(glossary_file.parse(rows))
+  expect hints.suggest(each(Wording.all), ["Halt"]) == `Did you mean the english phrase "halt"?`
+  expect hints.suggest(:roman, ["naki"]) == `Did you mean the roman phrase "nakî"?`
+}

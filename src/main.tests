@@ -115,6 +115,70 @@ test "a malformed row is named by its row, but invalid CSV by its line" with sce
   })
 }
 
+const spellings: [u8] = embed "../examples/spellings.csv"
+
+// The Cree here is a placeholder too.
+const clashing = """
+  english,roman,syllabics,roman:macrons,roman:plain
+  stop,nakî,ᓇᑮ,nakī,naki
+  pause,nakî,ᐴᓂ,pōni,naki
+  join \{a} with \{b},\{a} êkwa \{b},\{a} ᐁᑿ \{b},\{b} êkwa \{a},\{b} asici \{a}
+  jump,,,kwāskohti,kwaskohti
+  wait,pêho,ᐯᐦᐅ,pêho,peho
+  rest,aywêpi,ᐊᔰᐱ,aywēpi,pêho
+
+  """
+
+test "spellings may be mixed, and each is read by its own slots" with scenarios {
+  with_tool(() => {
+    write_file("g.csv", spellings)
+    input = """
+      mācihtā // itwē
+        (10) tahkoske
+        "itwê" itwe ((6) isko (1) ohci otina)-waw
+        ((1) ohci (6) isko otina)-wâw [wāpos] itwê
+
+      """
+    stdout = """
+      start // itwē
+        move (10) steps
+        say "itwê" (pick from (1) to (6)) times
+        say [wāpos] (pick from (1) to (6)) times
+
+      """
+    expect run_command("translate g.csv --from roman --to english", input: input.bytes)
+      == CommandResult { stdout }
+  })
+}
+
+test "a phrase whose slots have two orders is refused, but other spellings work" with scenarios {
+  with_tool(() => {
+    write_file("g.csv", clashing)
+    write_file("in", "nakī\n[x] êkwa [y]\n[y] asici [x]\n")
+    stderr = `in:2: the roman phrase "{} êkwa {}" has its slots in different orders`
+      + " in glossary row 4\n"
+    expect run_command("translate g.csv in --from roman --to english")
+      == CommandResult { exit_code: 1, stderr }
+    expect run_command(to_roman, input: "stop\njoin [x] with (jump)\nrest")
+      == CommandResult { stdout: "nakī\n(kwāskohti) asici [x]\naywêpi" }
+  })
+}
+
+test "check lists each phrase that has two readings once, in any column" with scenarios {
+  with_tool(() => {
+    write_file("g.csv", clashing)
+    stdout = """
+      g.csv:2: the roman phrase "nakî" could mean glossary row 2 ("stop", "ᓇᑮ") or row 3 ("pause", "ᐴᓂ")
+      g.csv:2: the roman phrase "naki" could mean glossary row 2 ("stop", "ᓇᑮ") or row 3 ("pause", "ᐴᓂ")
+      g.csv:4: the roman phrase "\{} êkwa \{}" has its slots in different orders in glossary row 4
+      g.csv:5: there's no syllabics phrase for glossary row 5 ("jump", "kwāskohti")
+      g.csv:6: the roman phrase "pêho" could mean glossary row 6 ("wait", "ᐯᐦᐅ") or row 7 ("rest", "ᐊᔰᐱ")
+
+      """
+    expect run_command("check g.csv") == CommandResult { exit_code: 1, stdout }
+  })
+}
+
 test "a reader that goes away ends the tool with 141" with scenarios {
   with_tool(() => {
     process = start_command("{to_roman} in")

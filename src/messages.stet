@@ -22,13 +22,12 @@ pub fn unreadable(glossary: Glossary, hints: Hints, wording: Wording, reason: Un
 pub fn unwritable(glossary: Glossary, wording: Wording, reason: Unwritable) -> Text {
   match reason {
     :missing(id) => missing(glossary, wording, id)
-    :ambiguous(id) =>
-      ambiguous_in_brief(glossary, wording, glossary.entries[id].phrases[wording].words)
+    :ambiguous(words) => ambiguous_in_brief(glossary, wording, words)
   }
 }
 
 pub fn missing(glossary: Glossary, wording: Wording, id: EntryId) -> Text {
-  "there's no {wording.name} phrase for glossary {describe(glossary.entries[id], wording)}"
+  "there's no {wording.name} phrase for glossary {describe(glossary, id, wording)}"
 }
 
 pub fn ambiguous(glossary: Glossary, wording: Wording, words: [Text]) -> Text {
@@ -44,14 +43,22 @@ fn ambiguous_in_brief(glossary: Glossary, wording: Wording, words: [Text]) -> Te
 }
 
 fn could_mean(glossary: Glossary, wording: Wording, words: [Text], ids: [EntryId]) -> Text {
-  readings = ids.map(id => describe(glossary.entries[id], wording))
-  "the {wording.name} phrase {quote(words)} could mean glossary {readings.join(" or ")}"
+  phrase = "the {wording.name} phrase {quote(words)}"
+  if ids is [only] {
+    return "{phrase} has its slots in different orders in glossary row {glossary.entries[only].row}"
+  }
+
+  readings = ids.map(id => describe(glossary, id, wording))
+  "{phrase} could mean glossary {readings.join(" or ")}"
 }
 
-// Names a block by its row, and by its phrases in the wordings that aren't in question.
-fn describe(entry: Entry, in_question: Wording) -> Text {
-  others = entry.phrases.filter_map((wording, phrase) => {
-    if wording == in_question { none } else { some("\"{phrase.text()}\"") }
+// Names a block by its row, and by its first spelling in each wording that isn't in question.
+fn describe(glossary: Glossary, id: EntryId, in_question: Wording) -> Text {
+  entry = glossary.entries[id]
+  main_columns = glossary.columns.first_items(Wording.all.size)
+  others = main_columns.filter_map(column => {
+    if column.wording == in_question { return none }
+    entry.first_spelling(column.wording).map(spelling => "\"{spelling.phrase.text()}\"")
   })
 
   if others.is_empty() { "row {entry.row}" } else { "row {entry.row} ({others.join(", ")})" }

@@ -357,7 +357,7 @@ table Scrap | text: Str {
 fn try_phrases(before: Str, after: Str) {
   table_text = "english,roman,syllabics\nf \{x},\"{before}\{x}{after}\",\ng,\"{after}{before}\","
   glossary = glossary_file.parse(table_text) catch _ { return }
-  if glossary.entries[1].phrases.has(:roman) {
+  if glossary.entries[1].first_spelling(:roman) is not none {
     lesson = "g// a\n f (f (g))// b\n f \"c\"\nf (1)\nf ()"
     there = translation.translate(glossary, :english, :roman, lesson)
     expect translation.translate(glossary, :roman, :english, there) == lesson

@@ -9,18 +9,24 @@ proof fn gaps_are_real(glossary: Glossary) {
 
   prove every wording: Wording {
     every id, entry in glossary.entries {
-      (entry.phrases.get(wording) is some(phrase)
-          and is_only_match(glossary.entries, id, wording, phrase.key))
+      has_wording(entry, wording)
+        or is_real(glossary, Finding { entry: id, wording, gap: :missing })
+    }
+  }
+
+  prove every id, entry in glossary.entries {
+    every spelling in entry.spellings {
+      has_one_reading(glossary.entries, id, spelling)
         or any finding: Finding { is_real(glossary, finding) }
     }
   } by {
-    if entry.phrases.get(wording) is some(phrase) {
-      ids = glossary.readings(wording, phrase.key)
-      prove if ids.size > 1 {
-        is_real(glossary, Finding { entry: ids[0], wording, gap: :ambiguous })
-      }
-    } else {
-      prove is_real(glossary, Finding { entry: id, wording, gap: :missing })
+    wording = spelling.column.wording
+    if glossary.uses_of(wording, spelling.phrase.key) is some(used) and not used.has_one_reading {
+      prove is_real(glossary, Finding {
+        entry: used.ids[0],
+        wording,
+        gap: :ambiguous(used.first_at),
+      })
     }
   }
 }

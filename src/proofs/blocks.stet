@@ -1,12 +1,17 @@
 // The lemmas behind `there_and_back`.
 part of blocks
 
+spec fn slots_of(glossary: Glossary, wording: Wording, form: Form, block: Block) -> [Text] {
+  spelling = matching_spelling(glossary, wording, form, block.entry) else return []
+  spelling.phrase.slots
+}
+
 // A form never means two different blocks.
 proof fn has_one_meaning(glossary: Glossary, wording: Wording, form: Form, a: Block, b: Block) {
   require means(glossary, wording, form, a), means(glossary, wording, form, b)
   claim a == b and b == a
 
-  slots = glossary.entries[a.entry].phrases[wording].slots
+  slots = slots_of(glossary, wording, form, a)
   prove every at in 0..slots.size {
     a.arguments[slots[at]] == b.arguments[slots[at]]
       and b.arguments[slots[at]] == a.arguments[slots[at]]
@@ -24,7 +29,7 @@ proof fn means_equal_block(glossary: Glossary, wording: Wording, form: Form, a: 
   require means(glossary, wording, form, a), a == b
   claim means(glossary, wording, form, b)
 
-  slots = glossary.entries[a.entry].phrases[wording].slots
+  slots = slots_of(glossary, wording, form, a)
   prove every at in 0..slots.size {
     if form.arguments[at] is :nested(inner) {
       b.arguments.get(slots[at]) is some(:nested(y)) and means(glossary, wording, inner, y)
@@ -70,7 +75,7 @@ pub proof fn has_one_spelling(
   require means(glossary, wording, b, block), is_teachers_wording(glossary, wording, b)
   claim a == b
 
-  slots = glossary.entries[block.entry].phrases[wording].slots
+  slots = slots_of(glossary, wording, a, block)
   prove every at in 0..slots.size { a.arguments[at] == b.arguments[at] } by {
     if a.arguments[at] is :nested(x)
         and b.arguments[at] is :nested(y)
