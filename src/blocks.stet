@@ -1,7 +1,7 @@
 // A block apart from any wording, and how it's read from one wording and written in another.
 part proofs/blocks
 
-import ./columns { Wording }
+import ./columns { Column, Wording }
 import ./glossary { EntryId, Glossary, Spelling, has_key, has_one_reading, is_complete }
 import ./phrases { known_key }
 import ./syntax { Argument, Form }
@@ -50,21 +50,30 @@ pub spec fn is_usable(glossary: Glossary, wording: Wording, id: Int, at: Int) ->
     and has_one_reading(glossary.entries, id, spelling)
 }
 
-// Whether this is the entry's first usable spelling.
-pub spec fn is_chosen(glossary: Glossary, wording: Wording, id: Int, at: Int) -> Bool {
-  is_usable(glossary, wording, id, at)
-    and every earlier in 0..at { not is_usable(glossary, wording, id, earlier) }
+// The column that was asked for is tried first, and then the row's spellings in their order.
+pub spec fn is_tried_before(spellings: [Spelling], to: Column, a: Int, b: Int) -> Bool {
+  a_is_asked_for = spellings.get(a)?.column == to
+  b_is_asked_for = spellings.get(b)?.column == to
+  if a_is_asked_for == b_is_asked_for { a < b } else { a_is_asked_for }
+}
+
+// Whether this is the first of the entry's usable spellings to be tried.
+pub spec fn is_chosen(glossary: Glossary, to: Column, id: Int, at: Int) -> Bool {
+  spellings = glossary.entries.get(id)?.spellings else return false
+  is_usable(glossary, to.wording, id, at) and every other in 0..spellings.size {
+    if is_usable(glossary, to.wording, id, other) { not is_tried_before(spellings, to, other, at) }
+  }
 }
 
 // Whether the form, and each form inside it, is exactly the spelling that's chosen for some block.
-pub spec fn is_teachers_wording(glossary: Glossary, wording: Wording, form: Form) -> Bool {
+pub spec fn is_teachers_wording(glossary: Glossary, to: Column, form: Form) -> Bool {
   (any id, entry in glossary.entries {
     any at, spelling in entry.spellings {
-      is_chosen(glossary, wording, id, at) and spelling.phrase.words == form.words
+      is_chosen(glossary, to, id, at) and spelling.phrase.words == form.words
     }
   })
     and every argument in form.arguments {
-      if argument is :nested(inner) { is_teachers_wording(glossary, wording, inner) }
+      if argument is :nested(inner) { is_teachers_wording(glossary, to, inner) }
     }
 }
 
@@ -111,24 +120,24 @@ pub fn read(glossary: Glossary, wording: Wording, form: Form) -> Block {
 }
 
 // Fails with Unwritable unless the block, and each block inside it, has a usable spelling.
-pub fn write(glossary: Glossary, wording: Wording, block: Block) -> Form {
+pub fn write(glossary: Glossary, to: Column, block: Block) -> Form {
   proved require fits(glossary, block)
-  claim if succeeds { means(glossary, wording, result, block) }
-  claim if succeeds { is_teachers_wording(glossary, wording, result) }
+  claim if succeeds { means(glossary, to.wording, result, block) }
+  claim if succeeds { is_teachers_wording(glossary, to, result) }
   claim every form: Form {
-    if means(glossary, wording, form, block) { succeeds }
+    if means(glossary, to.wording, form, block) { succeeds }
   }
 
-  claim if is_complete(glossary.entries, wording) { succeeds }
+  claim if is_complete(glossary.entries, to.wording) { succeeds }
 
-  at = choose_spelling(glossary, wording, block.entry)
+  at = choose_spelling(glossary, to, block.entry)
   phrase = glossary.entries[block.entry].spellings[at].phrase
 
   var arguments = List<Argument>()
   for slot in phrase.slots {
     arguments.push(match block.arguments[slot] {
       :literal(text) => :literal(text)
-      :nested(inner) => :nested(write(glossary, wording, inner))
+      :nested(inner) => :nested(write(glossary, to, inner))
     })
   }
 
@@ -136,18 +145,19 @@ pub fn write(glossary: Glossary, wording: Wording, block: Block) -> Form {
 }
 
 // Returns the place, among the entry's spellings, of the one to write.
-fn choose_spelling(glossary: Glossary, wording: Wording, id: EntryId) -> Int {
+fn choose_spelling(glossary: Glossary, to: Column, id: EntryId) -> Int {
   require id < glossary.entries.size
-  claim if succeeds { is_chosen(glossary, wording, id, result) }
+  claim if succeeds { is_chosen(glossary, to, id, result) }
 
-  entry = glossary.entries[id]
-  chosen = entry.spellings.find_where(spelling => {
-    spelling.column.wording == wording and is_unambiguous(glossary, spelling)
-  })
+  spellings = glossary.entries[id].spellings
+  if first_tried(spellings, to, each => is_unambiguous(glossary, each)) is some(at) { return at }
+  refused = first_tried(spellings, to, _ => true) else fail Unwritable.missing(id)
+  fail Unwritable.ambiguous(spellings[refused].phrase.words)
+}
 
-  if chosen is some(at) { return at }
-  first = entry.first_spelling(wording) else fail Unwritable.missing(id)
-  fail Unwritable.ambiguous(first.phrase.words)
+fn first_tried(spellings: [Spelling], to: Column, will_do: fn(Spelling) -> Bool) -> Int? {
+  spellings.find_where(each => each.column == to and will_do(each))
+    else spellings.find_where(each => each.column.wording == to.wording and will_do(each))
 }
 
 fn is_unambiguous(glossary: Glossary, spelling: Spelling) -> Bool {
@@ -156,19 +166,22 @@ fn is_unambiguous(glossary: Glossary, spelling: Spelling) -> Bool {
 }
 
 // Whatever can be translated can be translated back, and is the same block at each stage.
-pub proof fn there_and_back(glossary: Glossary, from: Wording, to: Wording, form: Form) {
-  claim if read(glossary, from, form) returns block and write(glossary, to, block) returns there {
-    read(glossary, to, there) == block
-      and read(glossary, from, write(glossary, from, read(glossary, to, there))) == block
+pub proof fn there_and_back(glossary: Glossary, from: Column, to: Column, form: Form) {
+  claim if read(glossary, from.wording, form) returns block
+      and write(glossary, to, block) returns there {
+    read(glossary, to.wording, there) == block
+      and read(glossary, from.wording, write(glossary, from, read(glossary, to.wording, there)))
+        == block
   }
 
-  if read(glossary, from, form) returns block and write(glossary, to, block) returns there {
-    if read(glossary, to, there) returns again {
-      has_one_meaning(glossary, to, there, again, block)
-      means_equal_block(glossary, from, form, block, again)
-      if write(glossary, from, again) returns back and read(glossary, from, back) returns last {
-        means_equal_block(glossary, from, back, again, block)
-        has_one_meaning(glossary, from, back, last, block)
+  if read(glossary, from.wording, form) returns block and write(glossary, to, block) returns there {
+    if read(glossary, to.wording, there) returns again {
+      has_one_meaning(glossary, to.wording, there, again, block)
+      means_equal_block(glossary, from.wording, form, block, again)
+      if write(glossary, from, again) returns back
+          and read(glossary, from.wording, back) returns last {
+        means_equal_block(glossary, from.wording, back, again, block)
+        has_one_meaning(glossary, from.wording, back, last, block)
       }
     }
   }

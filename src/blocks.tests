@@ -9,7 +9,8 @@ fn read_line(wording: Wording, line: Str) -> Block {
 
 fn reword(from: Wording, to: Wording, line: Str) -> Text {
   var output = ""
-  write(glossary_file.parse(sample), to, read_line(from, line)).print(edit output)
+  write(glossary_file.parse(sample), Column { wording: to }, read_line(from, line))
+    .print(edit output)
   output
 }
 

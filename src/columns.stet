@@ -26,6 +26,18 @@ pub fn Column.from_title(title: Str) -> Column? {
   Column { wording, label: label.map(typed => phrases.normalize(typed)) }
 }
 
-pub fn Column.text(self) -> Text {
-  if @label is some(label) { "{@wording.name}:{label}" } else { @wording.name }
+pub Column is Shown {
+  fn text(self) -> Text {
+    if @label is some(label) { "{@wording.name}:{label}" } else { @wording.name }
+  }
+}
+
+// On the command line, a wording has to be typed just as it's named.
+pub Column is FromText {
+  misfit = "has to be one of syllabics, roman, english, with or without a :label"
+
+  fn read(text: Str) -> Column? {
+    _ = try Wording.from_name(text.cut(':').0)
+    Column.from_title(text)
+  }
 }

@@ -168,11 +168,11 @@ fn check_labels(header: Header) {
   for placed in header.columns {
     column = placed.column
     if column.label == "" {
-      fail Refusal.at(header.row, "the column {column.text()} needs a label after its colon")
+      fail Refusal.at(header.row, "the column {column} needs a label after its colon")
     }
 
     if seen.has(column) {
-      fail Refusal.at(header.row, "the first row names the column {column.text()} twice")
+      fail Refusal.at(header.row, "the first row names the column {column} twice")
     }
 
     seen.add(column)
@@ -212,7 +212,7 @@ fn add_row(edit glossary: Glossary, header: Header, cells: [Text], row: Int) {
     PlacedColumn { at, column } = placed
     if blanks.trim(cells[at]).is_empty() { continue }
     phrase = phrases.parse(cells[at]) catch mistake {
-      fail Refusal.at(row, "the {column.text()} phrase can't be used: {mistake.message}")
+      fail Refusal.at(row, "the {column} phrase can't be used: {mistake.message}")
     }
 
     entry.spellings.push(Spelling { column, phrase })
@@ -220,7 +220,7 @@ fn add_row(edit glossary: Glossary, header: Header, cells: [Text], row: Int) {
 
   if entry.spellings.is_empty() { return }
   if not glossary.add(entry) {
-    slots = entry.spellings.map(each => "{each.column.text()} has {slot_list(each.phrase)}")
+    slots = entry.spellings.map(each => "{each.column} has {slot_list(each.phrase)}")
     fail Refusal.at(row, "every wording needs the same slots, but {slots.join(", ")}")
   }
 }

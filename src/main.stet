@@ -3,11 +3,12 @@ import cli
 import io
 import printf
 import ./audit
-import ./columns { Wording }
+import ./columns { Column }
 import ./glossary { Glossary }
 import ./glossary_file
 import ./problems { Problem, Refusal }
 import ./translation
+import ./messages
 
 // Translates block lessons between Cree syllabics, Roman spelling and English.
 type Command =
@@ -17,14 +18,14 @@ type Command =
 data Translate {
   glossary: cli.File,       // the teachers' glossary, as CSV
   lesson: cli.FileOrDash?,  // the lesson, or else standard input
-  from: Wording,            // the wording that the lesson is in
-  to: Wording,              // the wording to print it in
+  from: Column,             // the wording that the lesson is in: syllabics, roman or english
+  to: Column,               // the wording to print it in, with any label, as in roman:macrons
 }
 
 Command is cli.Cli
 
 Translate is cli.Cli {
-  glossary as "GLOSSARY", lesson as "LESSON", from as "--from", to as "--to"
+  glossary as "GLOSSARY", lesson as "LESSON", from as "--from NAME", to as "--to NAME"
 }
 
 // The failure that ends a run, once its reason has been printed.
@@ -52,8 +53,10 @@ fn translate(options: Translate) {
   // All that's printed is the translation, in the direction that was asked for.
   claim if succeeds {
     any translation.translate(loaded, from, to, lesson) returned translated {
-      from == options.from
+      from == options.from.wording
         and to == options.to
+        and loaded.columns.has(options.from)
+        and loaded.columns.has(options.to)
         and (any load_glossary(named) returned same {
           identical(named, options.glossary) and identical(same, loaded)
         })
@@ -69,10 +72,13 @@ fn translate(options: Translate) {
   claim never uses Stdout except [print]
 
   glossary = load_glossary(options.glossary)
+  require_column(glossary, options.from)
+  require_column(glossary, options.to)
+
   file = options.lesson?.file()
   output = translation.translate(
     glossary,
-    options.from,
+    options.from.wording,
     options.to,
     read_text(file),
   ) catch Refusal(refusal) {
@@ -81,6 +87,16 @@ fn translate(options: Translate) {
   }
 
   print(output)
+}
+
+fn require_column(glossary: Glossary, column: Column) {
+  claim succeeds == glossary.columns.has(column)
+
+  if glossary.columns.has(column) { return }
+  io.print_error(
+    printf.replace_control_chars("lessons: {messages.unknown_label(glossary, column)}")
+  )
+  fail Stop.bad_input
 }
 
 fn check(file: cli.File) {

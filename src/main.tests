@@ -179,6 +179,67 @@ test "check lists each phrase that has two readings once, in any column" with sc
   })
 }
 
+test "a label chooses the spelling, wherever its column has one" with scenarios {
+  with_tool(() => {
+    write_file("g.csv", spellings)
+    write_file("in", "start\n  move (1) step\n  (2) times say \"tânisi\"\n")
+    expect run_command("{to_roman}:macrons in")
+      == CommandResult { stdout: "mācihtā\n  (1) tahkoskê\n  (2)-wāw \"tânisi\" itwē\n" }
+  })
+}
+
+test "a lesson is respelled, and a label on --from still reads every spelling" with scenarios {
+  with_tool(() => {
+    write_file("g.csv", spellings)
+    write_file("in", "mācihtā // macihta\n  \"tānisi\" itwe (2)-waw\n")
+    expect run_command("translate g.csv in --from roman:plain --to roman")
+      == CommandResult { stdout: "mâcihtâ // macihta\n  (2)-wâw \"tānisi\" itwê\n" }
+  })
+}
+
+test "a labelled spelling that has two readings is passed over" with scenarios {
+  with_tool(() => {
+    write_file("g.csv", clashing)
+    expect run_command("{to_roman}:plain", input: "stop\npause\njoin [x] with (jump)\nwait\nrest\n")
+      == CommandResult { stdout: "nakī\npōni\n(kwaskohti) asici [x]\npeho\naywêpi\n" }
+  })
+}
+
+test "a label that the glossary lacks exits with 2, and lists those that it has" with scenarios {
+  (column, labels) = each(
+    ("roman:other", `Its roman labels are: "macrons", "plain"`),
+    ("roman:Macrons", `Its roman labels are: "macrons", "plain"`),
+    ("english:", `Its english labels are: "other"`),
+    ("syllabics:plain", "It has no syllabics labels."),
+  )
+  options = each("--from english --to", "--to english --from")
+  with_tool(() => {
+    write_file("g.csv", spellings)
+    stderr = "lessons: the glossary has no column \"{column}\". {labels}\n"
+    expect run_command("translate g.csv in {options} {column}")
+      == CommandResult { exit_code: 2, stderr }
+  })
+}
+
+test "a label is known by how it looks, even if its column is empty" with scenarios {
+  with_tool(() => {
+    write_file("g.csv", "english,roman,syllabics,roman:â:b\nstop,nakî,,")
+    expect run_command("{to_roman}:a\u{302}:b", input: "stop") == CommandResult { stdout: "nakî" }
+    expect run_command("translate g.csv --from english --to Roman", input: "stop").exit_code == 2
+  })
+}
+
+test "a labelled cell that has other slots makes the glossary malformed" with scenarios {
+  with_tool(() => {
+    row = `move {count} steps,{count} tahkoskê,{count} ᑕᐦᑯᐢᑫ,{n} tahkoskē`
+    write_file("g.csv", "english,roman,syllabics,roman:macrons\n{row}\n")
+    stderr = `g.csv:2: every wording needs the same slots, but english has {count},`
+      + ` roman has {count}, syllabics has {count}, roman:macrons has {n}`
+      + "\n"
+    expect run_command("check g.csv") == CommandResult { exit_code: 2, stderr }
+  })
+}
+
 test "a reader that goes away ends the tool with 141" with scenarios {
   with_tool(() => {
     process = start_command("{to_roman} in")

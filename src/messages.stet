@@ -1,7 +1,7 @@
 // Says why a block couldn't be read or written.
 import unicode
 import ./blocks { Unreadable, Unwritable }
-import ./columns { Wording }
+import ./columns { Column, Wording }
 import ./glossary { Entry, EntryId, Glossary }
 import ./hints { Hints }
 import ./phrases
@@ -24,6 +24,17 @@ pub fn unwritable(glossary: Glossary, wording: Wording, reason: Unwritable) -> T
     :missing(id) => missing(glossary, wording, id)
     :ambiguous(words) => ambiguous_in_brief(glossary, wording, words)
   }
+}
+
+pub fn unknown_label(glossary: Glossary, asked_for: Column) -> Text {
+  wording = asked_for.wording
+  labels = glossary.columns
+    .filter(column => column.wording == wording)
+    .filter_map(column => column.label.map(label => "\"{label}\""))
+
+  message = "the glossary has no column \"{asked_for}\"."
+  if labels.is_empty() { return "{message} It has no {wording.name} labels." }
+  "{message} Its {wording.name} labels are: {labels.join(", ")}"
 }
 
 pub fn missing(glossary: Glossary, wording: Wording, id: EntryId) -> Text {

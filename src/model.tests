@@ -2,7 +2,7 @@
 // parses anything: it starts from a tree, and spells that in each wording.
 import unicode
 import ./audit
-import ./columns { Wording }
+import ./columns { Column, Wording }
 import ./glossary
 import ./glossary_file
 import ./outline
@@ -221,14 +221,14 @@ test "a lesson is translated there and back, unless a phrase is missing or share
   }
 
   refused_lines = if broken_lines.is_empty() { blocked_lines } else { broken_lines }
-  there = translation.translate(glossary, from, to, source) catch refusal {
+  there = translation.translate(glossary, from, Column { wording: to }, source) catch refusal {
     expect refusal.problems.map(problem => problem.line) == refused_lines
     return
   }
 
   expect refused_lines == []
   expect there == spell_lesson(rows, to, indent, steps)
-  expect translation.translate(glossary, to, from, there) == source
+  expect translation.translate(glossary, to, Column { wording: from }, there) == source
 }
 
 test "the check lists just the empty cells and the shared phrases" (rows: Rows, sheet: Sheet) {
@@ -310,7 +310,12 @@ test "every message that points into the glossary gives the spreadsheet's row" (
     == groups.map(rows => (rows[0], rows))
 
   for rows in groups {
-    expect translation.translate(glossary, :english, :roman, "do{rows[0]}") fails refusal
+    expect translation.translate(
+      glossary,
+      :english,
+      Column { wording: :roman },
+      "do{rows[0]}",
+    ) fails refusal
       and refusal.problems is [problem]
       and rows_named(problem.message) == rows.first_items(3)
   }
@@ -359,8 +364,8 @@ fn try_phrases(before: Str, after: Str) {
   glossary = glossary_file.parse(table_text) catch _ { return }
   if glossary.entries[1].first_spelling(:roman) is not none {
     lesson = "g// a\n f (f (g))// b\n f \"c\"\nf (1)\nf ()"
-    there = translation.translate(glossary, :english, :roman, lesson)
-    expect translation.translate(glossary, :roman, :english, there) == lesson
+    there = translation.translate(glossary, :english, Column { wording: :roman }, lesson)
+    expect translation.translate(glossary, :roman, Column { wording: :english }, there) == lesson
   }
 }
 
@@ -400,8 +405,16 @@ fn seen_with_cell(cell: Str, rival: Str) -> List<Text> {
 
   gaps = audit.problems(glossary).map(gap => "{gap.line}: {gap.message.cut('"').0}")
   lesson = "g{argument}\nf{argument}"
-  there = translation.translate(glossary, :english, :syllabics, lesson) catch _ { return gaps }
-  expect translation.translate(glossary, :syllabics, :english, there) == lesson
+  there = translation.translate(
+    glossary,
+    :english,
+    Column { wording: :syllabics },
+    lesson,
+  ) catch _ {
+    return gaps
+  }
+
+  expect translation.translate(glossary, :syllabics, Column { wording: :english }, there) == lesson
   gaps + as_seen(there)
 }
 
@@ -417,7 +430,7 @@ test "a lesson's words and indentation are read as they look" {
   glossary = glossary_file.parse("english,roman,syllabics\ngo on,kâ ᐅ,\nsay \{x},\{x} itwê,")
   for lesson in disguises("go on\n  say ( go on )\n \n    go on \n  go on\ngo on") {
     expect outline.parse(lesson).filter_map(line => line.block?.depth) == [0, 1, 2, 1, 0]
-    expect as_seen(translation.translate(glossary, :english, :roman, lesson))
+    expect as_seen(translation.translate(glossary, :english, Column { wording: :roman }, lesson))
       == ["kâ ᐅ", "  (kâ ᐅ) itwê", "", "    kâ ᐅ", "  kâ ᐅ", "kâ ᐅ"]
   }
 }

@@ -2,7 +2,7 @@
 part proofs/translation
 
 import ./blocks { Block, Unreadable, Unwritable }
-import ./columns { Wording }
+import ./columns { Column, Wording }
 import ./glossary { Glossary }
 import ./hints { Hints }
 import ./messages
@@ -11,11 +11,11 @@ import ./problems { Problem, Refusal }
 import ./syntax { Form }
 
 // Whether `target` has the same layout and comment as `source`, and the same block at the same
-// depth in the teachers' words.
+// depth, in the teachers' spellings that `to` asks for.
 pub spec fn is_translation(
   glossary: Glossary,
   from: Wording,
-  to: Wording,
+  to: Column,
   source: Line,
   target: Line,
 ) -> Bool {
@@ -26,7 +26,8 @@ pub spec fn is_translation(
       (some(a), some(b)) => a.depth == b.depth
         and blocks.is_teachers_wording(glossary, to, b.form)
         and any block: Block {
-          blocks.means(glossary, from, a.form, block) and blocks.means(glossary, to, b.form, block)
+          blocks.means(glossary, from, a.form, block)
+            and blocks.means(glossary, to.wording, b.form, block)
         }
       else => false
     }
@@ -35,7 +36,7 @@ pub spec fn is_translation(
 pub spec fn are_translations(
   glossary: Glossary,
   from: Wording,
-  to: Wording,
+  to: Column,
   source: [Line],
   target: [Line],
 ) -> Bool {
@@ -43,16 +44,16 @@ pub spec fn are_translations(
     and every at in 0..source.size { is_translation(glossary, from, to, source[at], target[at]) }
 }
 
-pub spec fn is_spelled_as_taught(glossary: Glossary, wording: Wording, line: Line) -> Bool {
-  if line.block is some(placed) { blocks.is_teachers_wording(glossary, wording, placed.form) }
+pub spec fn is_spelled_as_taught(glossary: Glossary, to: Column, line: Line) -> Bool {
+  if line.block is some(placed) { blocks.is_teachers_wording(glossary, to, placed.form) }
 }
 
 // Whether the line has just one meaning, and the other wording can say that and nothing else.
-pub spec fn has_translation(glossary: Glossary, from: Wording, to: Wording, source: Line) -> Bool {
+pub spec fn has_translation(glossary: Glossary, from: Wording, to: Column, source: Line) -> Bool {
   placed = source.block else return true
   any block: Block {
     blocks.means(glossary, from, placed.form, block)
-      and any form: Form { blocks.means(glossary, to, form, block) }
+      and any form: Form { blocks.means(glossary, to.wording, form, block) }
   }
 }
 
@@ -60,7 +61,7 @@ pub spec fn has_translation(glossary: Glossary, from: Wording, to: Wording, sour
 spec fn names_stopped_lines(
   glossary: Glossary,
   from: Wording,
-  to: Wording,
+  to: Column,
   lines: [Line],
   problems: [Problem],
 ) -> Bool {
@@ -70,7 +71,7 @@ spec fn names_stopped_lines(
 }
 
 // Fails with a Refusal that lists each line that can't be translated.
-pub fn translate(glossary: Glossary, from: Wording, to: Wording, lesson: Str) -> Text {
+pub fn translate(glossary: Glossary, from: Wording, to: Column, lesson: Str) -> Text {
   claim if succeeds {
     outline.parse(lesson) returns _ and outline.parse(result) returns _
   }
@@ -105,7 +106,7 @@ pub fn translate(glossary: Glossary, from: Wording, to: Wording, lesson: Str) ->
     translated.push(translate_line(glossary, from, to, line)) catch e {
       message = match e {
         Unreadable(reason) => messages.unreadable(glossary, hints, from, reason)
-        Unwritable(reason) => messages.unwritable(glossary, to, reason)
+        Unwritable(reason) => messages.unwritable(glossary, to.wording, reason)
       }
 
       problems.push(Problem { line: at + 1, message })
@@ -121,7 +122,7 @@ pub fn translate(glossary: Glossary, from: Wording, to: Wording, lesson: Str) ->
   text
 }
 
-fn translate_line(glossary: Glossary, from: Wording, to: Wording, line: Line) -> Line {
+fn translate_line(glossary: Glossary, from: Wording, to: Column, line: Line) -> Line {
   claim if succeeds { is_translation(glossary, from, to, line, result) }
   claim succeeds == has_translation(glossary, from, to, line)
 
@@ -131,20 +132,21 @@ fn translate_line(glossary: Glossary, from: Wording, to: Wording, line: Line) ->
   Line { ..line, block: Placed { depth: placed.depth, form: blocks.write(glossary, to, block) } }
 }
 
-// A lesson that was translated is never refused on the way back, and then has the same lines, with
-// the same layout, comments and blocks. If it was spelled as the glossary is, it's the same text.
-pub proof fn there_and_back(glossary: Glossary, from: Wording, to: Wording, lesson: Str) {
-  claim if translate(glossary, from, to, lesson) returns there
-      and translate_or_none(glossary, to, from, there) returns outcome {
+// A lesson that was translated is never refused on the way back, whatever label `from` has, and
+// then has the same lines, with the same layout, comments and blocks. If it had the spellings that
+// `from` asks for, it's the same text.
+pub proof fn there_and_back(glossary: Glossary, from: Column, to: Column, lesson: Str) {
+  claim if translate(glossary, from.wording, to, lesson) returns there
+      and translate_or_none(glossary, to.wording, from, there) returns outcome {
     outcome is some(back)
       and outline.parse(lesson) returns first
       and outline.parse(back) returns last
-      and are_translations(glossary, from, from, first, last)
+      and are_translations(glossary, from.wording, from, first, last)
       and if every line in first { is_spelled_as_taught(glossary, from, line) } { back == lesson }
   }
 
-  if translate(glossary, from, to, lesson) returns there
-      and translate(glossary, to, from, there) returns back
+  if translate(glossary, from.wording, to, lesson) returns there
+      and translate(glossary, to.wording, from, there) returns back
       and outline.parse(lesson) returns first
       and outline.parse(there) returns middle
       and outline.parse(back) returns last {
@@ -153,6 +155,6 @@ pub proof fn there_and_back(glossary: Glossary, from: Wording, to: Wording, less
 }
 
 // `translate`, for a claim that has to tell a refusal, which is none, from a crash.
-fn translate_or_none(glossary: Glossary, from: Wording, to: Wording, lesson: Str) -> Text? {
+fn translate_or_none(glossary: Glossary, from: Wording, to: Column, lesson: Str) -> Text? {
   translate(glossary, from, to, lesson) catch _ { none }
 }

@@ -14,7 +14,7 @@ const syllabics = """
   """
 
 fn with_sample(from: Wording, to: Wording, lesson: Str) -> Text {
-  translate(glossary_file.parse(sample), from, to, lesson)
+  translate(glossary_file.parse(sample), from, Column { wording: to }, lesson)
 }
 
 fn complaints(from: Wording, to: Wording, lesson: Str) -> List<Text> {
@@ -116,7 +116,7 @@ test "a refused line names the first few blocks that share its phrase, and count
   glossary = glossary_file.parse("syllabics,roman,english" + "\n,TODO,".repeat(300))
   message = `the roman phrase "TODO" could mean glossary row 2 or row 3 or row 4`
     + " or 297 more, which the check command lists"
-  expect translate(glossary, :roman, :english, "TODO") fails refusal
+  expect translate(glossary, :roman, Column { wording: :english }, "TODO") fails refusal
     and refusal == Refusal.at(1, message)
 }
 
@@ -124,7 +124,7 @@ test "a refused line names the first few blocks that share its phrase, and count
 fn message_size(pattern: Str, row_count: Int, from: Wording, to: Wording, lesson: Str) -> Int {
   var rows = "syllabics,roman,english"
   for row in 0..row_count { rows.add("\n" + pattern.replace("#", "{row}")) }
-  _ = translate(glossary_file.parse(rows), from, to, lesson) catch refusal {
+  _ = translate(glossary_file.parse(rows), from, Column { wording: to }, lesson) catch refusal {
     return refusal.problems.sum(problem => problem.message.size)
   }
 
@@ -136,4 +136,24 @@ test "no refusal gets longer as the glossary does" {
   lesson = each("a", "a0", "A0", "b")
   (from, to) = (each(Wording.all), each(Wording.all))
   expect message_size(pattern, 90, from, to, lesson) == message_size(pattern, 20, from, to, lesson)
+}
+
+test "a block with no usable spelling is refused for the first one that was tried" {
+  glossary = glossary_file.parse(
+    "roman:a,roman:b,roman,english,syllabics,roman:c,roman:empty\n"
+      + `{x} k {y},{x} m {y},,f {x} {y},,{y}m{x},`
+      + "\n"
+      + `{x} k {y},{y} k {x},,,,,`
+  )
+  shared = `the roman phrase "{} k {}" could mean glossary row 2 ("f {x} {y}") or row 3`
+  (to, message) = each(
+    ("roman", shared),
+    ("roman:empty", shared),
+    ("roman:b", `the roman phrase "{} m {}" has its slots in different orders in glossary row 2`),
+    ("roman:c", `the roman phrase "{}m{}" has its slots in different orders in glossary row 2`),
+    ("syllabics", `there's no syllabics phrase for glossary row 2 ("{x} k {y}", "f {x} {y}")`),
+  )
+  column = Column.from_title(to) else panic("expected a column")
+  expect translate(glossary, :english, column, "f (1) (2)") fails refusal
+    and refusal == Refusal.at(1, message)
 }

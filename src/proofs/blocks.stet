@@ -63,24 +63,18 @@ pub proof fn shares_meaning(
   }
 }
 
-// The teachers' wording has only one way to write a block.
-pub proof fn has_one_spelling(
-  glossary: Glossary,
-  wording: Wording,
-  a: Form,
-  b: Form,
-  block: Block,
-) {
-  require means(glossary, wording, a, block), is_teachers_wording(glossary, wording, a)
-  require means(glossary, wording, b, block), is_teachers_wording(glossary, wording, b)
+// Once a column is asked for, there's only one way to write a block.
+pub proof fn has_one_spelling(glossary: Glossary, to: Column, a: Form, b: Form, block: Block) {
+  require means(glossary, to.wording, a, block), is_teachers_wording(glossary, to, a)
+  require means(glossary, to.wording, b, block), is_teachers_wording(glossary, to, b)
   claim a == b
 
-  slots = slots_of(glossary, wording, a, block)
+  slots = slots_of(glossary, to.wording, a, block)
   prove every at in 0..slots.size { a.arguments[at] == b.arguments[at] } by {
     if a.arguments[at] is :nested(x)
         and b.arguments[at] is :nested(y)
         and block.arguments[slots[at]] is :nested(inner) {
-      has_one_spelling(glossary, wording, x, y, inner)
+      has_one_spelling(glossary, to, x, y, inner)
     }
   }
 }
