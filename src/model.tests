@@ -30,8 +30,14 @@ const orders = [[0, 1, 2], [0, 2, 1], [1, 0, 2], [1, 2, 0], [2, 0, 1], [2, 1, 0]
 data PlacedWord { word: Word, at: Four }
 type PlacedWords = List<PlacedWord> where 1 <= it.size <= 4
 data Cell { words: PlacedWords, order: Six, is_spaced: Bool }
-data Row { unused_slots: Six, cells: [Cell; 3], left_empty: Wording? }
+type LabelledCell = empty | own(Cell) | like_main(order: Six, is_spaced: Bool)
+data Row { unused_slots: Six, cells: [Cell; 3], left_empty: Wording?, labelled: [LabelledCell; 4] }
 type Rows = List<Row> where 1 <= it.size <= 5
+
+// Labelled columns go from left to right, with `skipped` other columns before each.
+data Labelled { wording: Wording, skipped: Three }
+type LabelledColumns = List<Labelled> where it.size <= 4
+data Model { rows: Rows, labelled: LabelledColumns }
 
 // How the spreadsheet was arranged and saved. Each note takes two lines.
 data Sheet {
@@ -71,8 +77,8 @@ table Comment   | start: Str {
   spaced        | "\t\u{a0}// ka\u{302} ᐅ [ \" "
 }
 
-// A slot that has no block in `inner` takes its literal.
-data Node { row: Six, literals: [Literal; 3], inner: List<Node> }
+// A slot that has no block in `inner` takes its literal. `typed` picks the learner's spelling.
+data Node { row: Six, typed: Six, literals: [Literal; 3], inner: List<Node> }
 
 // A block's line. `aside` is a comment on a line of its own above it.
 data Step { node: Node, outdent: Three, aside: Text?, comment: (Comment, Text)?, ending: Ending }
@@ -94,8 +100,39 @@ fn spell_literal(literal: Literal) -> Text {
 
 fn slot_count(row: Row) -> Int { 3 - row.unused_slots % 4 }
 
-fn cell_of(row: Row, wording: Wording) -> Cell? {
-  if row.left_empty == wording { none } else { row.cells[Int(wording)] }
+// Different wordings get the same labels, which aren't in alphabetical order.
+fn labelled_column(model: Model, at: Int) -> Column {
+  wording = model.labelled[at].wording
+  Column { wording, label: "ᐅ {model.labelled[at..].count(each => each.wording == wording)}" }
+}
+
+// The wording's main column, and then its labelled ones.
+fn columns_of(model: Model, wording: Wording) -> List<Column> {
+  labelled = List.filled_by(model.labelled.size, at => labelled_column(model, at))
+  [Column { wording }] + labelled.filter(column => column.wording == wording)
+}
+
+fn cell_of(model: Model, id: Int, column: Column) -> Cell? {
+  row = model.rows[id]
+  main = row.cells[Int(column.wording)]
+  for at in 0..model.labelled.size {
+    if labelled_column(model, at) != column { continue }
+    return match row.labelled[at] {
+      :empty => none
+      :own(cell) => cell
+      :like_main(order, is_spaced) => Cell { ..main, order, is_spaced }
+    }
+  }
+
+  if row.left_empty == column.wording { none } else { main }
+}
+
+fn spellings(model: Model, id: Int, wording: Wording) -> List<Cell> {
+  columns_of(model, wording).filter_map(column => cell_of(model, id, column))
+}
+
+fn slot_order(row: Row, cell: Cell) -> List<Int> {
+  orders[cell.order].filter(slot => slot < slot_count(row))
 }
 
 // The words before each slot, and then those after the last.
@@ -111,9 +148,8 @@ fn gaps(rows: [Row], id: Int, cell: Cell, spelling: fn(Word) -> Text) -> List<Te
   })
 }
 
-fn spell(rows: [Row], id: Int, wording: Wording, fillings: [Text]) -> Text {
-  cell = cell_of(rows[id], wording) else return ""
-  slots = orders[cell.order].filter(slot => slot < slot_count(rows[id]))
+fn spell(rows: [Row], id: Int, cell: Cell, fillings: [Text]) -> Text {
+  slots = slot_order(rows[id], cell)
   var parts = List<Text>()
   for at, words in gaps(rows, id, cell, word => "{word.spelled}") {
     if not words.is_empty() { parts.push(words) }
@@ -123,25 +159,34 @@ fn spell(rows: [Row], id: Int, wording: Wording, fillings: [Text]) -> Text {
   parts.join(if cell.is_spaced { " " } else { "" })
 }
 
-// The rows whose phrase looks like this row's, itself included.
-fn lookalikes(rows: [Row], id: Int, wording: Wording) -> List<Int> {
-  var looks = List<List<Text>?>(), found = List<Int>()
-  for at, row in rows {
-    looks.push(cell_of(row, wording).map(cell => gaps(rows, at, cell, word => "{word.looks}")))
-  }
-
-  for at, look in looks {
-    if look is not none and look == looks[id] { found.push(at) }
+// Each row and order of slots that this cell's phrase could be read as, once each.
+fn readings(model: Model, id: Int, wording: Wording, cell: Cell) -> List<(Int, List<Int>)> {
+  var found = List<(Int, List<Int>)>()
+  for at, row in model.rows {
+    for other in spellings(model, at, wording) {
+      if looks(model, at, other) == looks(model, id, cell) {
+        found.push_unique((at, slot_order(row, other)))
+      }
+    }
   }
 
   found
 }
 
-// `phrases` are in the order of `Wording.all`.
-fn csv_row(sheet: Sheet, phrases: [Text], note: Str) -> Text {
+fn looks(model: Model, id: Int, cell: Cell) -> List<Text> {
+  gaps(model.rows, id, cell, word => "{word.looks}")
+}
+
+// `phrases` are in the order of `Wording.all`, and then of `labelled`.
+fn csv_row(sheet: Sheet, phrases: [Text], note: Str, labelled: [Labelled] = []) -> Text {
   separator = [",", ";", "\t"][sheet.separator]
-  var cells = orders[sheet.order].map(column => phrases[column])
+  var cells = orders[sheet.order].map(column => phrases[column]), next = 0
   if sheet.notes_at is some(at) { cells.insert(at, note) }
+  for at, column in labelled {
+    next = min(next + column.skipped, cells.size)
+    cells.insert(next, phrases[3 + at])
+    next += 1
+  }
 
   quoted = cells.map(cell => {
     needs_quotes = cell.contains(separator) or cell.has('"') or cell.has('\n')
@@ -151,42 +196,70 @@ fn csv_row(sheet: Sheet, phrases: [Text], note: Str) -> Text {
   quoted.join(separator) + if sheet.is_from_windows { "\r\n" } else { "\n" }
 }
 
-fn glossary_of(rows: [Row], sheet: Sheet) -> glossary.Glossary {
-  titles: List<Text> = ["syllabics", "Roman ", "ENGLISH"]
+fn glossary_of(model: Model, sheet: Sheet) -> glossary.Glossary {
+  labelled = List.filled_by(model.labelled.size, at => labelled_column(model, at))
+  all = Wording.all.map(wording => Column { wording }) + labelled
+  titles = all.map(column => {
+    name = ["syllabics", "Roman ", "ENGLISH"][Int(column.wording)]
+    if column.label is some(label) { "{name}: {label}" } else { "{name}" }
+  })
+
   slots: List<Text> = [`{a}`, `{b}`, `{c}`]
   var text = if sheet.is_from_windows { "\u{feff}" } else { "" }
-  text.add(csv_row(sheet, titles, "notes, on roman; english"))
-  for id in 0..rows.size {
-    phrases = Wording.all.map(wording => spell(rows, id, wording, slots))
-    text.add(csv_row(sheet, phrases, "\"kâ ᐅ\" (\{\n,;\t"))
+  text.add(csv_row(sheet, titles, "notes, on roman; english", model.labelled))
+  for id in 0..model.rows.size {
+    phrases = all.map(column => {
+      cell_of(model, id, column).map(cell => spell(model.rows, id, cell, slots)) else ""
+    })
+
+    text.add(csv_row(sheet, phrases, "\"kâ ᐅ\" (\{\n,;\t", model.labelled))
   }
 
   glossary_file.parse(text)
 }
 
-fn spell_node(rows: [Row], wording: Wording, node: Node) -> Text {
-  var fillings: List<Text> = node.literals.map(literal => spell_literal(literal))
-  for slot, inner in node.inner.first_items(3) {
-    fillings[slot] = "({spell_node(rows, wording, inner)})"
-  }
+// A learner may type any spelling, and the program writes the one that was asked for.
+type Writer = learner(Wording) | program(Column)
 
-  spell(rows, node.row % rows.size, wording, fillings)
+fn pick(model: Model, writer: Writer, node: Node) -> Cell? {
+  id = node.row % model.rows.size
+  match writer {
+    :learner(wording) => {
+      cells = spellings(model, id, wording)
+      if cells.is_empty() { none } else { cells[node.typed % cells.size] }
+    }
+    :program(to) => ([to] + columns_of(model, to.wording))
+      .filter_map(column => cell_of(model, id, column))
+      .first_where(cell => readings(model, id, to.wording, cell).size == 1)
+  }
 }
 
-// The rows of a node's block, and of all the blocks inside it.
-fn rows_used(rows: [Row], node: Node) -> List<Int> {
-  id = node.row % rows.size
-  var used: List<Int> = [id]
-  for inner in node.inner.first_items(slot_count(rows[id])) { used.extend(rows_used(rows, inner)) }
+fn spell_node(model: Model, writer: Writer, node: Node) -> Text {
+  id = node.row % model.rows.size
+  var fillings: List<Text> = node.literals.map(literal => spell_literal(literal))
+  for slot, inner in node.inner.first_items(slot_count(model.rows[id])) {
+    fillings[slot] = "({spell_node(model, writer, inner)})"
+  }
+
+  spell(model.rows, id, pick(model, writer, node) else panic("expected a spelling"), fillings)
+}
+
+// A node, and all that are inside it.
+fn nodes_used(rows: [Row], node: Node) -> List<Node> {
+  var used: List<Node> = [node]
+  for inner in node.inner.first_items(slot_count(rows[node.row % rows.size])) {
+    used.extend(nodes_used(rows, inner))
+  }
+
   used
 }
 
-fn spell_lesson(rows: [Row], wording: Wording, indent: Indent, steps: [Step]) -> Text {
+fn spell_lesson(model: Model, writer: Writer, indent: Indent, steps: [Step]) -> Text {
   var text = "", depth = -1
   for step in steps {
     if step.aside is some(aside) { text.add(" //{on_one_line(aside)}{step.ending.text}") }
     depth = max(depth + 1 - step.outdent, 0)
-    text.add(indent.text.repeat(depth) + spell_node(rows, wording, step.node))
+    text.add(indent.text.repeat(depth) + spell_node(model, writer, step.node))
     if step.comment is some((comment, rest)) { text.add(comment.start + on_one_line(rest)) }
     text.add(step.ending.text)
   }
@@ -194,57 +267,112 @@ fn spell_lesson(rows: [Row], wording: Wording, indent: Indent, steps: [Step]) ->
   text
 }
 
+fn is_blocked(model: Model, from: Wording, to: Column, top: Node) -> Bool {
+  nodes_used(model.rows, top).any(node => {
+    typed = pick(model, :learner(from), node) else panic("expected a spelling")
+    readings(model, node.row % model.rows.size, from, typed).size > 1
+      or pick(model, :program(to), node) is none
+  })
+}
+
 test "a lesson is translated there and back, unless a phrase is missing or shared" (
-  rows: Rows,
+  model: Model,
   sheet: Sheet,
   drawn: Steps,
   indent: Indent,
   from: Wording,
   to: Wording,
 ) {
+  for column in columns_of(model, to) { try_lesson(model, sheet, drawn, indent, from, column) }
+}
+
+test "each spelling of each block is translated to each column, or refused" (
+  model: Model,
+  sheet: Sheet,
+) {
+  literals: [Literal; 3] = [:name("a"), :name("b"), :name("c")]
+  from = model.labelled.first()?.wording else :roman
+  for row in 0..model.rows.size {
+    for typed in 0..spellings(model, row, from).size {
+      node = Node { row, typed, literals, inner: [] }
+      step = Step { node, outdent: 0, aside: none, comment: none, ending: :lf }
+      for to in Wording.all.flat_map(wording => columns_of(model, wording)) {
+        try_lesson(model, sheet, [step], :spaces, from, to)
+      }
+    }
+  }
+}
+
+fn try_lesson(
+  model: Model,
+  sheet: Sheet,
+  drawn: [Step],
+  indent: Indent,
+  from: Wording,
+  to: Column,
+) {
   // Nobody can write a block in a wording that has no phrase for it.
-  steps = drawn.filter(step => rows_used(rows, step.node).all(id => rows[id].left_empty != from))
-  source = spell_lesson(rows, from, indent, steps)
-  glossary = glossary_of(rows, sheet)
+  steps = drawn.filter(step => {
+    nodes_used(model.rows, step.node).all(node => pick(model, :learner(from), node) is not none)
+  })
+
+  source = spell_lesson(model, :learner(from), indent, steps)
+  glossary = glossary_of(model, sheet)
 
   var broken_lines = List<Int>(), blocked_lines = List<Int>(), line = 0
   for step in steps {
     line += if step.aside is none { 1 } else { 2 }
     if step.aside is some(aside) and has_soft_break(aside) { broken_lines.push(line - 1) }
     if step.comment is some((_, rest)) and has_soft_break(rest) { broken_lines.push(line) }
-
-    is_blocked = rows_used(rows, step.node).any(id => {
-      lookalikes(rows, id, from) != [id] or lookalikes(rows, id, to) != [id]
-    })
-
-    if is_blocked { blocked_lines.push(line) }
+    if is_blocked(model, from, to, step.node) { blocked_lines.push(line) }
   }
 
   refused_lines = if broken_lines.is_empty() { blocked_lines } else { broken_lines }
-  there = translation.translate(glossary, from, Column { wording: to }, source) catch refusal {
+  there = translation.translate(glossary, from, to, source) catch refusal {
     expect refusal.problems.map(problem => problem.line) == refused_lines
     return
   }
 
   expect refused_lines == []
-  expect there == spell_lesson(rows, to, indent, steps)
-  expect translation.translate(glossary, to, Column { wording: from }, there) == source
+  expect there == spell_lesson(model, :program(to), indent, steps)
+  for back in columns_of(model, from) {
+    again = translation.translate(glossary, to.wording, back, there)
+    expect again == spell_lesson(model, :program(back), indent, steps)
+    if columns_of(model, from).size == 1 { expect again == source }
+  }
 }
 
-test "the check lists just the empty cells and the shared phrases" (rows: Rows, sheet: Sheet) {
-  var expected = List<(Int, Text)>()
-  for id in 0..rows.size {
+test "the check lists just the missing translations and the phrases with two readings" (
+  model: Model,
+  sheet: Sheet,
+) {
+  // Each finding's rows, and how its message starts.
+  var expected = List<(List<Int>, Text)>(), seen = Set<(Wording, List<Text>)>()
+  for id in 0..model.rows.size {
     for wording in Wording.all {
-      alike = lookalikes(rows, id, wording)
-      if alike == [] { expected.push((id + 2, "there's no {wording.name} phrase")) }
-      if alike.size > 1 and alike[0] == id { expected.push((id + 2, "the {wording.name} phrase")) }
+      cells = spellings(model, id, wording)
+      if cells.is_empty() {
+        expected.push(([id + 2], "there's no {wording.name} phrase"))
+      }
+
+      for cell in cells {
+        var rows = readings(model, id, wording, cell).map(((at, _)) => at + 2)
+        if rows.size == 1 or seen.has((wording, looks(model, id, cell))) { continue }
+        seen.add((wording, looks(model, id, cell)))
+
+        rows.dedup()
+        quoted = spell(model.rows, id, cell, [`{}`, `{}`, `{}`])
+        reason = if rows.size > 1 { "could mean" } else { "has its slots in different orders" }
+        expected.push((rows, "the {wording.name} phrase \"{quoted}\" {reason}"))
+      }
     }
   }
 
-  listed = audit.problems(glossary_of(rows, sheet))
+  listed = audit.problems(glossary_of(model, sheet))
   expect listed.size == expected.size
-  for at, (row, start) in expected {
-    expect listed[at].line == row and listed[at].message.starts_with(start)
+  for at, (rows, start) in expected {
+    expect listed[at].line == rows[0] and listed[at].message.starts_with(start)
+    expect rows_named(listed[at].message) == rows
   }
 }
 
