@@ -62,3 +62,17 @@ code=0
 "$PROGRAM" translate glossary.csv too_deep --from english --to roman 2> errors || code=$?
 test "$code" = 1
 grep -q 'nested too deeply' errors
+
+# There may be any number of labelled columns. The second row repeats one phrase in all of them.
+awk 'BEGIN {
+  printf "english,roman,syllabics"
+  for (i = 0; i < 20000; i++) printf ",roman:school %d", i
+  printf "\ndo {a} to {b},,{b} ᐃᑑᑕ {a}"
+  for (i = 0; i < 20000; i++) printf i % 2 ? ",{b} itôta%d {a}" : ",{a} itôta%d {b}", i
+  printf "\nstop,,ᓇᑮ"
+  for (i = 0; i < 20000; i++) printf ",nakî"
+}' > wide.csv
+awk 'BEGIN { for (i = 0; i < 20000; i++) print i % 2 ? "[b] itôta" i " [a]" : "[a] itôta" i " [b]" }' > mixed
+"$PROGRAM" check wide.csv
+"$PROGRAM" translate wide.csv mixed --from roman --to 'roman:school 19999' > respelled
+test "$(grep -cxF '[b] itôta19999 [a]' respelled)" = 20000
