@@ -107,12 +107,15 @@ fn findings(glossary: Glossary) -> List<Finding> {
   found
 }
 
+spec fn is_real_at(glossary: Glossary, finding: Finding, entry: Int, wording: Wording) -> Bool {
+  finding.entry == entry and finding.wording == wording and is_real(glossary, finding)
+}
+
 fn findings_at(glossary: Glossary, entry: EntryId, wording: Wording) -> List<Finding> {
   require entry < glossary.entries.size
   claim is_in_order(result)
   claim every finding: Finding {
-    result.has(finding)
-      == (finding.entry == entry and finding.wording == wording and is_real(glossary, finding))
+    result.has(finding) == is_real_at(glossary, finding, entry, wording)
   }
 
   if glossary.entries[entry].first_spelling(wording) is none {
@@ -121,6 +124,12 @@ fn findings_at(glossary: Glossary, entry: EntryId, wording: Wording) -> List<Fin
 
   var found = List<Finding>()
   for at, spelling in glossary.entries[entry].spellings {
+    invariant is_in_order(found)
+    invariant every finding: Finding {
+      found.has(finding)
+        == (is_real_at(glossary, finding, entry, wording) and place_of(finding.gap) < at)
+    }
+
     if spelling.column.wording != wording { continue }
     used = glossary.uses_of(wording, spelling.phrase.key) else panic("every spelling is indexed")
     if not used.has_one_reading and used.ids[0] == entry and used.first_at == at {

@@ -134,13 +134,29 @@ pub fn write(glossary: Glossary, to: Column, block: Block) -> Form {
   phrase = glossary.entries[block.entry].spellings[at].phrase
 
   var arguments = List<Argument>()
-  for slot in phrase.slots {
+  for done, slot in phrase.slots {
+    invariant arguments.size == done and every place in 0..done {
+      match (arguments[place], block.arguments.get(phrase.slots[place])) {
+        (:literal(written), some(:literal(held))) => written == held
+        (:nested(inner), some(:nested(held))) => means(glossary, to.wording, inner, held)
+        else => false
+      }
+    }
+
     arguments.push(match block.arguments[slot] {
       :literal(text) => :literal(text)
       :nested(inner) => :nested(write(glossary, to, inner))
     })
   }
 
+  prove matching_spelling(
+    glossary,
+    to.wording,
+    Form { words: phrase.words, arguments },
+    block.entry,
+  ) is some(first)
+    and first.phrase.slots == phrase.slots
+    and has_one_reading(glossary.entries, block.entry, first)
   Form { words: phrase.words, arguments }
 }
 
@@ -148,6 +164,11 @@ pub fn write(glossary: Glossary, to: Column, block: Block) -> Form {
 fn choose_spelling(glossary: Glossary, to: Column, id: EntryId) -> Int {
   require id < glossary.entries.size
   claim if succeeds { is_chosen(glossary, to, id, result) }
+  claim if fails {
+    every spelling in glossary.entries[id].spellings {
+      spelling.column.wording != to.wording or not has_one_reading(glossary.entries, id, spelling)
+    }
+  }
 
   spellings = glossary.entries[id].spellings
   if first_tried(spellings, to, each => is_unambiguous(glossary, each)) is some(at) { return at }

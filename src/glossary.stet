@@ -1,4 +1,6 @@
 // The teachers' glossary: each block's spellings, and which blocks a phrase may mean.
+part proofs/glossary
+
 import ./columns { Column, Wording }
 import ./phrases { Key, Phrase }
 
@@ -110,9 +112,16 @@ pub fn Glossary.add(edit self, take entry: Entry) -> Bool {
 
   id = @entries.size
   for at, spelling in entry.spellings {
-    key = (spelling.column.wording, spelling.phrase.key)
-    edit used =
-      @uses_by_key.get_or_insert(key, Uses { ids: [], first_at: at, has_one_reading: true })
+    invariant identical(@entries, old @entries) and @columns == old @columns
+    invariant every wording: Wording {
+      every key: Key {
+        before = (old @uses_by_key).get((wording, key))
+        adds_uses(@uses_by_key.get((wording, key)), before, id, entry.spellings, at, wording, key)
+      }
+    }
+
+    unused = Uses { ids: [], first_at: at, has_one_reading: true }
+    edit used = @uses_by_key.get_or_insert((spelling.column.wording, spelling.phrase.key), unused)
     if used.ids.last() != id { used.ids.push(id) }
     if used.ids.size > 1 or entry.spellings[used.first_at].phrase.slots != spelling.phrase.slots {
       used.has_one_reading = false
@@ -120,6 +129,15 @@ pub fn Glossary.add(edit self, take entry: Entry) -> Bool {
   }
 
   @entries.push(entry)
+  prove every wording: Wording {
+    every key: Key {
+      are_uses_of(@uses_by_key.get((wording, key)), @entries, wording, key)
+    }
+  } by {
+    before = (old @uses_by_key).get((wording, key))
+    stays_indexed(@uses_by_key.get((wording, key)), before, old @entries, old entry, wording, key)
+  }
+
   true
 }
 

@@ -34,6 +34,7 @@ spec fn is_header_of(header: Header, text: Str) -> Bool {
 }
 
 spec fn are_columns_of(found: [PlacedColumn], titles: [Text]) -> Bool {
+  opaque
   (every placed: PlacedColumn {
     found.has(placed)
       == (titles.get(placed.at) is some(title) and columns.names(title, placed.column))
@@ -74,6 +75,7 @@ spec fn are_spellings_for(spellings: [Spelling], places: [PlacedColumn], row: [T
 }
 
 spec fn is_entry_for(entry: Entry, header: Header, row: [Text]) -> Bool {
+  opaque
   are_spellings_for(entry.spellings, header.columns, row)
 }
 
@@ -119,6 +121,7 @@ pub fn parse(text: Str) -> Glossary {
       invariant rows.size < whole.size
         and csv.table_of(reader.remaining(), header.separator) == whole[rows.size + 1..]
       invariant every at in 0..rows.size { is_row(rows[at], whole[at + 1]) }
+      invariant glossary.columns == header.columns.map(placed => placed.column)
       invariant if problems.is_empty() { are_entries_for(glossary.entries, header, rows) }
 
       spec rows += [reader.row]
@@ -131,6 +134,10 @@ pub fn parse(text: Str) -> Glossary {
   }
 
   if not problems.is_empty() { fail Refusal { problems } }
+  prove is_header_of(header, text)
+  prove whole.size == rows.size + 1
+  prove are_entries_for(glossary.entries, header, rows)
+  prove glossary.columns == header.columns.map(placed => placed.column)
   prove is_read_from(glossary, text, Sheet { header, rows })
   glossary
 }
@@ -208,7 +215,11 @@ fn add_row(edit glossary: Glossary, header: Header, cells: [Text], row: Int) {
   }
 
   var entry = Entry { row, spellings: [] }
-  for placed in header.columns {
+  for done, placed in header.columns {
+    invariant entry.spellings.is_empty()
+      == every at in 0..done { cell_at(cells, header.columns[at].at) is none }
+    invariant are_spellings_for(entry.spellings, header.columns[..done], cells)
+
     PlacedColumn { at, column } = placed
     if blanks.trim(cells[at]).is_empty() { continue }
     phrase = phrases.parse(cells[at]) catch mistake {
