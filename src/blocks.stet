@@ -2,7 +2,9 @@
 part proofs/blocks
 
 import ./columns { Column, Wording }
-import ./glossary { EntryId, Glossary, Spelling, has_key, has_one_reading, is_complete }
+import ./glossary {
+  Entry, EntryId, Glossary, Spelling, has_key, has_one_reading, has_wording, is_complete,
+}
 import ./phrases { known_key }
 import ./syntax { Argument, Form }
 
@@ -130,6 +132,20 @@ pub fn write(glossary: Glossary, to: Column, block: Block) -> Form {
 
   claim if is_complete(glossary.entries, to.wording) { succeeds }
 
+  // The words are this block's own, and only come from another column if they have to.
+  claim if succeeds {
+    own = glossary.entries[block.entry].spellings
+    any written in own {
+      written.phrase.words == result.words
+        and written.column.wording == to.wording
+        and every other in own {
+          if other.column == to and has_one_reading(glossary.entries, block.entry, other) {
+            written.column == to
+          }
+        }
+    }
+  }
+
   at = choose_spelling(glossary, to, block.entry)
   phrase = glossary.entries[block.entry].spellings[at].phrase
 
@@ -160,6 +176,22 @@ pub fn write(glossary: Glossary, to: Column, block: Block) -> Form {
   Form { words: phrase.words, arguments }
 }
 
+// A block is refused as missing if it has no spelling in the wording, or else for the first tried.
+spec fn is_reason_for(reason: Unwritable, entry: Entry, id: EntryId, to: Column) -> Bool {
+  match reason {
+    :missing(named) => named == id and not has_wording(entry, to.wording)
+    :ambiguous(words) => any at, refused in entry.spellings {
+      refused.column.wording == to.wording
+        and refused.phrase.words == words
+        and every other, spelling in entry.spellings {
+          if spelling.column.wording == to.wording {
+            not is_tried_before(entry.spellings, to, other, at)
+          }
+        }
+    }
+  }
+}
+
 // Returns the place, among the entry's spellings, of the one to write.
 fn choose_spelling(glossary: Glossary, to: Column, id: EntryId) -> Int {
   require id < glossary.entries.size
@@ -169,6 +201,8 @@ fn choose_spelling(glossary: Glossary, to: Column, id: EntryId) -> Int {
       spelling.column.wording != to.wording or not has_one_reading(glossary.entries, id, spelling)
     }
   }
+
+  claim if fails Unwritable(reason) { is_reason_for(reason, glossary.entries[id], id, to) }
 
   spellings = glossary.entries[id].spellings
   if first_tried(spellings, to, each => is_unambiguous(glossary, each)) is some(at) { return at }

@@ -154,6 +154,61 @@ pub proof fn there_and_back(glossary: Glossary, from: Column, to: Column, lesson
   }
 }
 
+// Whether the lines have the same layout, comment and block, however each spells it.
+pub spec fn is_respelling(glossary: Glossary, wording: Wording, a: Line, b: Line) -> Bool {
+  a.before == b.before and a.after == b.after and match (a.block, b.block) {
+    (none, none) => true
+    (some(x), some(y)) => x.depth == y.depth and any block: Block {
+      blocks.means(glossary, wording, x.form, block)
+        and blocks.means(glossary, wording, y.form, block)
+    }
+    else => false
+  }
+}
+
+pub spec fn are_respellings(glossary: Glossary, wording: Wording, a: [Line], b: [Line]) -> Bool {
+  a.size == b.size and every at in 0..a.size { is_respelling(glossary, wording, a[at], b[at]) }
+}
+
+// If a lesson is translated, so is any other spelling of it, and to the very same text.
+pub proof fn spelling_is_ignored(
+  glossary: Glossary,
+  from: Wording,
+  to: Column,
+  lesson: Str,
+  respelled: Str,
+) {
+  claim if outline.parse(lesson) returns a
+      and outline.parse(respelled) returns b
+      and are_respellings(glossary, from, a, b)
+      and translate(glossary, from, to, lesson) returns there
+      and translate_or_none(glossary, from, to, respelled) returns outcome {
+    outcome == there
+  }
+
+  if outline.parse(lesson) returns a
+      and outline.parse(respelled) returns b
+      and are_respellings(glossary, from, a, b)
+      and translate(glossary, from, to, lesson) returns there
+      and outline.parse(there) returns target {
+    prove every at in 0..b.size {
+      is_translation(glossary, from, to, b[at], target[at])
+        and has_translation(glossary, from, to, b[at])
+    } by {
+      shares_translation(glossary, from, to, a[at], b[at], target[at])
+    }
+
+    if translate(glossary, from, to, respelled) returns again
+        and outline.parse(again) returns other {
+      prove every at in 0..b.size { target[at] == other[at] } by {
+        has_one_translation(glossary, from, to, b[at], target[at], other[at])
+      }
+
+      prove target == other
+    }
+  }
+}
+
 // `translate`, for a claim that has to tell a refusal, which is none, from a crash.
 fn translate_or_none(glossary: Glossary, from: Wording, to: Column, lesson: Str) -> Text? {
   translate(glossary, from, to, lesson) catch _ { none }

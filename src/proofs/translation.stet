@@ -1,4 +1,4 @@
-// The lemmas behind `translate_line` and `there_and_back`.
+// The lemmas behind `translate_line`, `there_and_back` and `spelling_is_ignored`.
 part of translation
 
 // If a line has a translation, then the block that it was read as has a form in the other wording.
@@ -86,4 +86,51 @@ proof fn keeps_spelling(glossary: Glossary, to: Column, first: Line, last: Line)
       blocks.has_one_spelling(glossary, to, a.form, b.form, block)
     }
   }
+}
+
+proof fn shares_translation(
+  glossary: Glossary,
+  from: Wording,
+  to: Column,
+  a: Line,
+  b: Line,
+  target: Line,
+) {
+  require is_respelling(glossary, from, a, b), is_translation(glossary, from, to, a, target)
+  claim is_translation(glossary, from, to, b, target)
+
+  if a.block is some(x) and target.block is some(t) {
+    prove every block: Block {
+      if blocks.means(glossary, from, x.form, block) {
+        blocks.means(glossary, to.wording, t.form, block)
+      }
+    } by {
+      blocks.shares_meaning(glossary, from, to.wording, x.form, t.form, block)
+    }
+  }
+}
+
+proof fn has_one_translation(
+  glossary: Glossary,
+  from: Wording,
+  to: Column,
+  source: Line,
+  a: Line,
+  b: Line,
+) {
+  require is_translation(glossary, from, to, source, a)
+  require is_translation(glossary, from, to, source, b)
+  claim a == b
+
+  if source.block is some(s) and b.block is some(y) {
+    prove every block: Block {
+      if blocks.means(glossary, from, s.form, block) {
+        blocks.means(glossary, to.wording, y.form, block)
+      }
+    } by {
+      blocks.shares_meaning(glossary, from, to.wording, s.form, y.form, block)
+    }
+  }
+
+  keeps_spelling(glossary, to, a, b)
 }
