@@ -165,14 +165,6 @@ pub fn write(glossary: Glossary, to: Column, block: Block) -> Form {
     })
   }
 
-  prove matching_spelling(
-    glossary,
-    to.wording,
-    Form { words: phrase.words, arguments },
-    block.entry,
-  ) is some(first)
-    and first.phrase.slots == phrase.slots
-    and has_one_reading(glossary.entries, block.entry, first)
   Form { words: phrase.words, arguments }
 }
 
@@ -235,7 +227,6 @@ pub proof fn there_and_back(glossary: Glossary, from: Column, to: Column, form: 
       means_equal_block(glossary, from.wording, form, block, again)
       if write(glossary, from, again) returns back
           and read(glossary, from.wording, back) returns last {
-        means_equal_block(glossary, from.wording, back, again, block)
         has_one_meaning(glossary, from.wording, back, last, block)
       }
     }

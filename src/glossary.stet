@@ -112,7 +112,6 @@ pub fn Glossary.add(edit self, take entry: Entry) -> Bool {
 
   id = @entries.size
   for at, spelling in entry.spellings {
-    invariant identical(@entries, old @entries) and @columns == old @columns
     invariant every wording: Wording {
       every key: Key {
         before = (old @uses_by_key).get((wording, key))

@@ -121,7 +121,6 @@ pub fn parse(text: Str) -> Glossary {
       invariant rows.size < whole.size
         and csv.table_of(reader.remaining(), header.separator) == whole[rows.size + 1..]
       invariant every at in 0..rows.size { is_row(rows[at], whole[at + 1]) }
-      invariant glossary.columns == header.columns.map(placed => placed.column)
       invariant if problems.is_empty() { are_entries_for(glossary.entries, header, rows) }
 
       spec rows += [reader.row]
@@ -134,11 +133,9 @@ pub fn parse(text: Str) -> Glossary {
   }
 
   if not problems.is_empty() { fail Refusal { problems } }
-  prove is_header_of(header, text)
   prove whole.size == rows.size + 1
   prove are_entries_for(glossary.entries, header, rows)
-  prove glossary.columns == header.columns.map(placed => placed.column)
-  prove is_read_from(glossary, text, Sheet { header, rows })
+  prove is_read_from(glossary, text, Sheet { header, rows })  // This is the claim's sheet.
   glossary
 }
 

@@ -203,8 +203,6 @@ pub proof fn spelling_is_ignored(
       prove every at in 0..b.size { target[at] == other[at] } by {
         has_one_translation(glossary, from, to, b[at], target[at], other[at])
       }
-
-      prove target == other
     }
   }
 }

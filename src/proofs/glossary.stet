@@ -41,11 +41,4 @@ proof fn stays_indexed(
   require are_uses_of(before, entries, wording, key)
   require adds_uses(now, before, entries.size, added.spellings, added.spellings.size, wording, key)
   claim are_uses_of(now, entries + [added], wording, key)
-
-  prove every id in 0..entries.size {
-    matches(entries + [added], id, wording, key) == matches(entries, id, wording, key)
-  }
-
-  prove matches(entries + [added], entries.size, wording, key)
-    == any spelling in added.spellings { has_key(spelling, wording, key) }
 }
