@@ -39,23 +39,43 @@ the lines that stop it are listed. The program never changes a file.
 |-|-|
 | 0 | The lesson was translated, or the check found nothing. |
 | 1 | The lesson can't be translated, or the check found something. |
-| 2 | The command line is wrong, a file can't be read, or the glossary is malformed. |
+| 2 | The command line is wrong, a file can't be read, or the glossary is malformed or lacks a label that you named. |
 | 3 | The output couldn't be written. |
 | 141 | The output's reader stopped early, as `head` does. |
 
 ## The glossary
 It's a spreadsheet saved as "CSV UTF-8", with a row for each block. The first row names the columns
-`syllabics`, `roman` and `english`, in any order, and other columns are for your own notes.
+`syllabics`, `roman` and `english`, in any order. Other columns hold more spellings, or your own notes.
 
     english,roman,syllabics
     say {message} {count} times,{count}-wâw {message} itwê,{count}ᐚᐤ {message} ᐃᑘ
 
-A slot is a name in braces. A block has the same slots in every wording, in any order, and a slot
+A slot is a name in braces. A block has the same slots in every spelling, in any order, and a slot
 may touch a word. Leave a cell empty until it has a translation.
 
 Messages give the row that your spreadsheet shows, counting from 1 and including empty rows. Only
 text that isn't valid CSV, such as an unclosed quote, is reported by its line in the file, since
 that's mended in a text editor.
+
+## Several spellings
+A column titled with a wording, a colon and a label, such as `roman:macrons` or `english:singular`,
+holds another spelling of that wording. There may be any number, anywhere, and their cells may be
+empty. A label can't be empty, or be used twice for a wording. A row's spellings are in this order:
+the main column, and then the labelled ones from left to right.
+
+    $ echo '"tânisi" itwe (2)-waw' | out/lessons translate examples/spellings.csv --from roman --to roman:macrons
+    (2)-wāw "tânisi" itwē
+
+| Option | What it does |
+|-|-|
+| `--from roman` | Reads every Roman spelling, mixed freely. Arguments go by the slots of the one that matched. |
+| `--from roman:macrons` | The same, so that you can swap the two options. |
+| `--to roman` | Writes each block's first spelling that has just one reading. |
+| `--to roman:macrons` | Tries that column first, and then goes on in the same way. |
+
+A phrase could be read in two ways if different rows have it, in any columns of one wording, or if
+one row has it with its slots in different orders. It's then never read or written, but its block's
+other spellings still work. A translation is only missing if the row has no spelling in that wording.
 
 ## A lesson
 It's UTF-8 text with one block on each line. Indent a block to put it inside the one above. `//`
@@ -78,9 +98,12 @@ it could hide a block, so the lesson is refused until you replace it:
 
 ## What's proved, and what's tested
 **Proved,** for any glossary and any lesson, in a run that doesn't crash:
-- **There and back.** A lesson that was translated is never refused on the way back. It then has the
-  same blocks, nested in the same way, with each argument in the slot of the same name. If it was
-  spelled as the glossary is, it comes back as the very same text.
+- **There and back.** A lesson that was translated is never refused on the way back, with or without
+  a label, however it mixed spellings. It then has the same blocks, nested in the same way, with each
+  argument in the slot of the same name. If it had exactly the spellings that the way back asks for,
+  it comes back as the very same text.
+- **Any spelling.** If a lesson is translated, so is one that has other accepted spellings of the
+  same blocks, and to the very same text.
 - **The learner's text.** Reading and printing a lesson lose no character. No part of a name, a
   string or a comment is taken for a block's words, and a translation leaves all of them as they
   were, along with its numbers and indentation.
@@ -90,35 +113,40 @@ it could hide a block, so the lesson is refused until you replace it:
 - **Nothing is skipped.** All that's copied from outside a line's block is a comment, spaces and
   invisible characters. A comment runs to the next LF or CR. A lesson that's translated has no soft
   line break outside its names and strings.
-- **The teachers' wording.** A translated block is spelled exactly as the glossary has it. A glossary
-  that's accepted has one block for each row that has a phrase, with each phrase from the column
-  that bears its wording's name. A phrase's words and slots, put back together, are that cell's
-  text, apart from spaces and invisible characters around it, and the spelling of a slot's name.
-- **No guessing.** A phrase is only read or written if exactly one block has it.
+- **The teachers' wording.** A translated block is spelled exactly as one of its own row's cells. That's
+  the one that was asked for if it has one reading, or else the wording's first that has. A glossary
+  that's accepted has one block for each row that has a phrase, with a spelling for each filled cell,
+  under its column's wording and label, in the order above. A phrase's words and slots, put back
+  together, are that cell's text, apart from spaces and invisible characters around it, and the
+  spelling of a slot's name.
+- **No guessing.** A phrase is only read or written if exactly one block has it, with its slots in
+  just one order.
 - **Refusals.** Once its brackets, indentation and line breaks are accepted, a lesson is refused only
-  for lines that need an unknown, missing or shared phrase. Just those lines are listed, once each
-  and in order.
-- **The check** finds every missing translation and every shared phrase, once each and in order, and
-  nothing else. If it finds nothing, a block can only be refused for having an unknown phrase.
+  for lines that have an unknown phrase, a phrase with two readings, or a block that has no spelling
+  with one reading to be written in. Just those lines are listed, once each and in order.
+- **The check** finds every missing translation and every phrase with two readings, once each and in
+  order, and nothing else. If it finds nothing, a block can only be refused for an unknown phrase.
 - **The commands.** `translate` prints the translation that was asked for and nothing else on standard
-  output, and no part of it if the lesson is refused. `check` looks at the glossary that was read,
-  and only passes if it found nothing.
+  output, and no part of it if the lesson is refused. It only succeeds if the glossary has the labels
+  that were named. `check` looks at the glossary that was read, and only passes if it found nothing.
 
 **Checked on every run:** the translation's text is parsed again before it's printed, and the program
 crashes unless that gives the very lines that were meant. The proofs about a whole lesson rely on
 this check. That it never fails is only tested, with phrases of generated characters.
 
 **Only tested,** since the proofs stop here:
-- Which spellings count as the same phrase or slot name. The proofs take the program's word for it.
+- Which spellings count as the same phrase, slot name or label. The proofs take the program's word
+  for it.
 - How indentation nests blocks, and just which brackets, indentation and glossaries are refused as
   malformed. Likewise which lines are listed for a soft line break, and which break is named.
 - The words of messages and hints, a glossary's row numbers, how the check's findings are printed,
   reading the command line, which file is opened, and the exit codes.
 
 Generated glossaries and lessons are compared with a separate model. They vary in separators, column
-order, quoting, the words of each phrase, and the characters of names, strings and comments. Nesting
-has a model of its own, and spelling and layout are tried on each character up to U+FFFF. Invisible
-characters are tried at each place in sample cells and a lesson, and soft line breaks in each part of
-a line. Row numbers are tried on generated sheets with empty rows and cells of several lines. A
-script takes 100,000 lines there and back with a glossary of 10,000 blocks, and does the same for a
-number of three million digits.
+order, labelled columns, quoting, the words of each phrase, which spelling a learner types, and the
+characters of names, strings and comments. Nesting has a model of its own, and spelling and layout
+are tried on each character up to U+FFFF. Invisible characters are tried at each place in sample
+cells and a lesson, and soft line breaks in each part of a line. Row numbers are tried on generated
+sheets with empty rows and cells of several lines. A script takes 100,000 lines there and back with
+a glossary of 10,000 blocks, and does the same for a number of three million digits. It also
+respells a lesson with 20,000 labelled columns.
