@@ -1,7 +1,11 @@
 # Notes
 
 ## Open questions about the spec
-None.
+- Should `--show-original` accept a lesson that has a soft line break in a name or a string? Copied
+  exactly, the break would land in a comment, where it's refused, so the handout couldn't be
+  translated back (rules 1 and 10). Changing it would break rule 14. So for now such a lesson is
+  refused, with this option only. To accept it, one of those rules, or the one about soft line breaks
+  in comments, needs an exception.
 
 ## Rules that must always hold
 1. Translating a lesson there and back gives me the same blocks, nested in the same way.
@@ -20,6 +24,9 @@ None.
 11. Which accepted spelling I typed never changes the translation.
 12. I get the spelling that I asked for wherever the teachers gave one with a single reading, and
     never one that they didn't write for that block.
+13. If I take out each line that `--show-original` added, with the line break before it, I have
+    exactly the translation that I get without the option.
+14. Each added line shows the block above it just as I typed it.
 
 ## Other rules
 - The file formats are those in README.md. Every argument is in brackets or quotes, so a learner's
@@ -72,3 +79,10 @@ None.
 - An unknown phrase gets a hint if it matches one apart from accents, case, spaces and hyphens, or in
   another wording. The hint is the first such spelling in the first row that has one. Failing that,
   a phrase with a digit is told how to write a number. A hint is never applied.
+- With `--show-original`, a block's line and its added line both end as the original did. If that
+  had no ending, the added line has none, and the break between them is the ending of the line
+  before, even a blank one, or LF if there's no line before.
+- An added line doesn't repeat the invisible characters before its block. Those inside the block or
+  at its end are part of what was typed, and are shown.
+- With `--show-original`, a soft line break in a name or a string is only reported once nothing else
+  stops the lesson. Each line that has one gets a message, which names its first.
