@@ -93,8 +93,17 @@ pub fn translate(glossary: Glossary, from: Wording, to: Column, lesson: Str) -> 
     names_stopped_lines(glossary, from, to, source, refusal.problems)
   }
 
+  print_checked(translate_lines(glossary, from, to, outline.parse(lesson)))
+}
+
+pub fn translate_lines(glossary: Glossary, from: Wording, to: Column, lines: [Line]) -> List<Line> {
+  claim if succeeds { are_translations(glossary, from, to, lines, result) }
+  claim succeeds == every line in lines { has_translation(glossary, from, to, line) }
+  claim if fails Refusal(refusal) {
+    names_stopped_lines(glossary, from, to, lines, refusal.problems)
+  }
+
   var translated = List<Line>(), problems = List<Problem>()
-  lines = outline.parse(lesson)
   hints = Hints.new(glossary)
   for at, line in lines {
     invariant if problems.is_empty() {
@@ -114,7 +123,10 @@ pub fn translate(glossary: Glossary, from: Wording, to: Column, lesson: Str) -> 
   }
 
   if not problems.is_empty() { fail Refusal { problems } }
+  translated
+}
 
+pub fn print_checked(translated: [Line]) -> Text {
   // `phrases.parse` should have refused any phrase that could make these differ.
   text = outline.print(translated)
   reread = outline.parse(text) catch _ { panic("the translation can't be read back") }
