@@ -6,6 +6,7 @@ import ./audit
 import ./columns { Column }
 import ./glossary { Glossary }
 import ./glossary_file
+import ./handout
 import ./problems { Problem, Refusal }
 import ./translation
 import ./messages
@@ -20,6 +21,7 @@ data Translate {
   lesson: cli.FileOrDash?,  // the lesson, or else standard input
   from: Column,             // the wording that the lesson is in: syllabics, roman or english
   to: Column,               // the wording to print it in, with any label, as in roman:macrons
+  show_original: Bool,      // add each block as it was typed, in a comment under its translation
 }
 
 Command is cli.Cli
@@ -51,7 +53,7 @@ fn main() -> u8 {
 
 fn translate(options: Translate) {
   // All that's printed is the translation, in the direction that was asked for.
-  claim if succeeds {
+  claim if succeeds and not options.show_original {
     any translation.translate(loaded, from, to, lesson) returned translated {
       from == options.from.wording
         and to == options.to
@@ -67,8 +69,31 @@ fn translate(options: Translate) {
     }
   }
 
+  claim if succeeds and options.show_original {
+    any handout.translate(loaded, from, to, lesson) returned translated {
+      from == options.from.wording
+        and to == options.to
+        and loaded.columns.has(options.from)
+        and loaded.columns.has(options.to)
+        and (any load_glossary(named) returned same {
+          identical(named, options.glossary) and identical(same, loaded)
+        })
+        and (any read_text(named) returned text {
+          text == lesson and identical(named, options.lesson?.file())
+        })
+        and io.printed() == translated.bytes
+    }
+  }
+
   // A refused lesson prints no part of a translation.
-  claim before print(_) { translation.translate returned _ }
+  claim before print(_) {
+    if options.show_original {
+      handout.translate returned _
+    } else {
+      translation.translate returned _
+    }
+  }
+
   claim never uses Stdout except [print]
 
   glossary = load_glossary(options.glossary)
@@ -76,12 +101,14 @@ fn translate(options: Translate) {
   require_column(glossary, options.to)
 
   file = options.lesson?.file()
-  output = translation.translate(
-    glossary,
-    options.from.wording,
-    options.to,
-    read_text(file),
-  ) catch Refusal(refusal) {
+  lesson = read_text(file)
+  output = {
+    if options.show_original {
+      handout.translate(glossary, options.from.wording, options.to, lesson)
+    } else {
+      translation.translate(glossary, options.from.wording, options.to, lesson)
+    }
+  } catch Refusal(refusal) {
     report(file, refusal.problems)
     fail Stop.found_problems
   }

@@ -240,6 +240,107 @@ test "a labelled cell that has other slots makes the glossary malformed" with sc
   })
 }
 
+const for_handouts = """
+  english,roman,syllabics,roman:plain,notes
+  start,mâcihtâ,ᒫᒋᐦᑖ,macihta,placeholder Cree (not reviewed)
+  repeat \{count} times,\{count}-wâw kîhtwâm,\{count}ᐚᐤ ᑮᐦᑤᒼ,,
+  move \{count} steps,\{count} tahkoskê,\{count} ᑕᐦᑯᐢᑫ,\{count} tahkoske,
+  say \{message} \{count} times,\{count}-wâw \{message} itwê,\{count}ᐚᐤ \{message} ᐃᑘ,\{message} itwe \{count}-waw,
+  pick from \{low} to \{high},\{low} ohci \{high} isko otina,\{low} ᐅᐦᒋ \{high} ᐃᐢᑯ ᐅᑎᓇ,,
+  jump,kwâskohti,,,
+
+  """
+
+fn expect_handout(options: Str, lesson: Str, stdout: Str) {
+  with_tool(() => {
+    write_file("g.csv", for_handouts)
+    write_file("in", lesson)
+    expect run_command("translate g.csv in {options} --show-original") == CommandResult { stdout }
+    expect run_command("translate --show-original g.csv {options}", input: lesson.bytes)
+      == CommandResult { stdout }
+  })
+}
+
+test "--show-original adds a comment under each line that has a block" with scenarios {
+  lesson = """
+    // Wâpos the rabbit
+    start
+
+      repeat (pick from (1) to [my hops]) times
+        move (10) steps  // not too far
+
+    """
+  stdout = """
+    // Wâpos the rabbit
+    ᒫᒋᐦᑖ
+    // start
+
+      ((1) ᐅᐦᒋ [my hops] ᐃᐢᑯ ᐅᑎᓇ)ᐚᐤ ᑮᐦᑤᒼ
+      // repeat (pick from (1) to [my hops]) times
+        (10) ᑕᐦᑯᐢᑫ  // not too far
+        // move (10) steps
+
+    """
+  expect_handout("--from english --to syllabics", lesson, stdout)
+}
+
+test "an original is shown in the spelling and spacing that were typed" with scenarios {
+  typed = `"a // \"b\""   itwe ( 2 )-waw`
+  translated = `say "a // \"b\"" ( 2 ) times`
+  expect_handout(
+    "--from {each("roman", "roman:plain")} --to english",
+    "ma\u{302}cihta\u{302}  \n  {typed}// mine\n",
+    "start  \n// ma\u{302}cihta\u{302}\n  {translated}// mine\n  // {typed}\n",
+  )
+}
+
+test "an added line ends as its original did, and repeats no byte-order mark" with scenarios {
+  (to, lesson, stdout) = each(
+    (
+      "roman:plain",
+      "\u{feff}start\r\n\tjump\r\n\tmove () steps",
+      "\u{feff}macihta\r\n// start\r\n\tkwâskohti\r\n\t// jump\r\n\t() tahkoske\r\n\t// move () steps",
+    ),
+    (
+      "roman",
+      "start\n  jump\r\n// last\r  move (1) steps // end",
+      "mâcihtâ\n// start\n  kwâskohti\r\n  // jump\r\n// last\r  (1) tahkoskê // end\r  // move (1) steps",
+    ),
+  )
+  expect_handout("--from english --to {to}", lesson, stdout)
+}
+
+test "an original is shown even if its translation reads the same" with scenarios {
+  expect_handout("--from roman --to roman", "mâcihtâ", "mâcihtâ\n// mâcihtâ")
+}
+
+test "lines that an earlier run added are ordinary comments" with scenarios {
+  expect_handout(
+    "--from roman --to syllabics",
+    "mâcihtâ\n// start\n  (10) tahkoskê\n  // move (10) steps\n",
+    "ᒫᒋᐦᑖ\n// mâcihtâ\n// start\n  (10) ᑕᐦᑯᐢᑫ\n  // (10) tahkoskê\n  // move (10) steps\n",
+  )
+}
+
+test "with --show-original, a lesson is still refused by its own line numbers" with scenarios {
+  with_tool(() => {
+    write_file("g.csv", for_handouts)
+    write_file("in", "start\n  move (10) steps\n  jump\n")
+    stderr = "in:3: there's no syllabics phrase for glossary row 7 (\"jump\", \"kwâskohti\")\n"
+    expect run_command("translate g.csv in --from english --to syllabics --show-original")
+      == CommandResult { exit_code: 1, stderr }
+  })
+}
+
+test "--show-original is in translate's help, and check doesn't take it" with scenarios {
+  with_tool(() => {
+    expect run_command("translate --help").stdout.contains("--show-original")
+
+    checked = run_command("check g.csv --show-original")
+    expect checked.exit_code == 2 and checked.stdout == ""
+  })
+}
+
 test "a reader that goes away ends the tool with 141" with scenarios {
   with_tool(() => {
     process = start_command("{to_roman} in")

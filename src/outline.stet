@@ -136,6 +136,16 @@ fn split_lines(text: Str) -> List<(Str, Str)> {
   lines
 }
 
+// This is empty for a lesson's last line.
+pub fn Line.ending(self) -> Str {
+  match @after.bytes {
+    [.., '\r', '\n'] => "\r\n"
+    [.., '\n'] => "\n"
+    [.., '\r'] => "\r"
+    else => ""
+  }
+}
+
 fn Line.first_soft_break(self) -> Char? {
   claim (result is not none) == has_soft_break(self)
 
