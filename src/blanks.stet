@@ -43,6 +43,9 @@ pub fn first_soft_break(text: Str) -> Char? {
   unicode.split_prefix_where(text, c => not is_soft_break(c)).1.chars.first()
 }
 
+// Names a character that can't be shown in a message.
+pub fn code_of(c: Char) -> Text { "U+{Int(c).hex(4).upper_ascii()}" }
+
 // Splits the text before its first character that's neither a space nor invisible.
 pub fn split_start(text: Str) -> (Str, Str) {
   claim result.0.bytes + result.1.bytes == text.bytes

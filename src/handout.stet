@@ -3,31 +3,45 @@ import ./blanks
 import ./columns { Column, Wording }
 import ./glossary { Glossary }
 import ./outline { Line }
+import ./problems { Problem, Refusal }
 import ./syntax { Form }
 import ./translation
 
-// Fails with a Refusal that lists each line that can't be translated.
+// Fails with a Refusal that lists each line that can't be translated, or else each that can't be
+// shown.
 pub fn translate(glossary: Glossary, from: Wording, to: Column, lesson: Str) -> Text {
   source = outline.parse(lesson)
   target = translation.translate_lines(glossary, from, to, source)
-  outline.print(add_originals(source, target))
+  translation.print_checked(add_originals(source, target))
 }
 
 fn add_originals(source: [Line], take target: List<Line>) -> List<Line> {
   require source.size == target.size
 
-  var lines = List<Line>()
+  var lines = List<Line>(), problems = List<Problem>()
   for at, line in take target {
     original = source[at]
     if original.block is some(block) {
+      added = as_comment(original, block.form)
+      if blanks.first_soft_break(added.after) is some(character) {
+        problems.push(Problem { line: at + 1, message: cannot_show(character) })
+      }
+
       lines.push(Line { ..line, after: line.after + missing_break(source, at) })
-      lines.push(as_comment(original, block.form))
+      lines.push(added)
     } else {
       lines.push(line)
     }
   }
 
+  if not problems.is_empty() { fail Refusal { problems } }
   lines
+}
+
+// A name or a string may have a soft line break, but a comment that has one can't be read back.
+fn cannot_show(soft_break: Char) -> Text {
+  "this line has a soft line break ({blanks.code_of(soft_break)}) in a name or a string,"
+    + " which can't go in a comment. Remove it, or leave out --show-original."
 }
 
 // What a line needs before another can follow it. Only the last can lack an ending.

@@ -22,3 +22,26 @@ test "invisible characters are repeated from a block, but not from its indentati
   expect in_roman("\u{feff}\t\u{200b}\u{a0}\u{2060}ju\u{ad}mp \u{200b}\u{2003}// a")
     == "\u{feff}\t\u{200b}\u{a0}\u{2060}kwâskohti\u{2003}// a\n\t\u{a0}// ju\u{ad}mp \u{200b}"
 }
+
+test "a soft line break in a name or a string is refused, since a comment can't have one" {
+  (soft, code) = each(
+    ("\u{b}", "U+000B"),
+    ("\u{c}", "U+000C"),
+    ("\u{85}", "U+0085"),
+    ("\u{2028}", "U+2028"),
+    ("\u{2029}", "U+2029"),
+  )
+  message = "this line has a soft line break ({code}) in a name or a string,"
+    + " which can't go in a comment. Remove it, or leave out --show-original."
+  lesson = "start\n  move \"a{soft}jump\" steps\n\n  move (move [{soft}\u{b}] steps) steps"
+  expect in_roman(lesson) fails refusal
+    and refusal.problems == [Problem { line: 2, message }, Problem { line: 4, message }]
+}
+
+test "a lesson that can't be translated is refused for that alone" {
+  lesson = "move [\u{b}] steps\n" + each("hop", "stop", "jump (", "jump // \u{c}")
+  glossary = glossary_file.parse(sample)
+  expect translation.translate(glossary, :english, Column { wording: :roman }, lesson) fails plain
+    and in_roman(lesson) fails refusal
+    and refusal == plain
+}

@@ -155,8 +155,7 @@ fn Line.first_soft_break(self) -> Char? {
 }
 
 fn SoftBreak.message(self) -> Text {
-  code = Int(@character).hex(4).upper_ascii()
-  "this line has a soft line break (U+{code}). Use an ordinary line break."
+  "this line has a soft line break ({blanks.code_of(@character)}). Use an ordinary line break."
 }
 
 // A soft line break is left out too, so that the lines below aren't blamed for this one's mistake.

@@ -126,8 +126,9 @@ pub fn translate_lines(glossary: Glossary, from: Wording, to: Column, lines: [Li
   translated
 }
 
+// Crashes unless the text parses as these very lines. Any phrase or added comment that could make
+// them differ should have been refused.
 pub fn print_checked(translated: [Line]) -> Text {
-  // `phrases.parse` should have refused any phrase that could make these differ.
   text = outline.print(translated)
   reread = outline.parse(text) catch _ { panic("the translation can't be read back") }
   if reread != translated { panic("the translation reads back differently") }
