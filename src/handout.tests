@@ -45,3 +45,64 @@ test "a lesson that can't be translated is refused for that alone" {
     and in_roman(lesson) fails refusal
     and refusal == plain
 }
+
+// `shown` is what an added line repeats of it.
+table Margin | text: Str  | shown: Str {
+  space      | " "        | " "
+  tab        | "\t"       | "\t"
+  wide       | "\u{2003}" | "\u{2003}"
+  mark       | "\u{feff}" | ""
+  zero_width | "\u{200b}" | ""
+}
+
+table Typed | english: Str                    | roman: Str {
+  plain     | "jump"                          | "kwâskohti"
+  spaced    | "move\t( move[a]  steps )steps" | "([a] tahkoskê) tahkoskê"
+  slashes   | `set [//] to "\" // "`          | `"\" // " astâ [//]`
+}
+
+table Remark | text: Str {
+  nothing    | ""
+  spaces     | " \u{a0}"
+  touching   | "//"
+  comment    | "\t// jump "
+}
+
+table Ending | text: Str {
+  lf         | "\n"
+  crlf       | "\r\n"
+  cr         | "\r"
+}
+
+test "a handout is the translation, with a break and an original after each block's line" (
+  margin: List<Margin>,
+  drawn: List<(Ending, Typed?, Remark)>,
+) {
+  // The space keeps a blank line's LF apart from a CR above it.
+  indent = margin.map(each => each.text).join("") + " "
+  shown = margin.map(each => each.shown).join("") + " "
+  var lesson = "", translated = "", expected = ""
+  for at, (above, typed, remark) in drawn {
+    start = if at == 0 { indent } else { above.text + indent }
+    lesson.add(start + (typed?.english else "") + remark.text)
+
+    line = start + (typed?.roman else "") + remark.text
+    translated.add(line)
+    expected.add(line)
+
+    block = typed else continue
+    ending: Ending = if at + 1 < drawn.size {
+      drawn[at + 1].0
+    } else if at > 0 {
+      above
+    } else {
+      :lf
+    }
+
+    expected.add("{ending.text}{shown}// {block.english}")
+  }
+
+  glossary = glossary_file.parse(sample)
+  expect translation.translate(glossary, :english, Column { wording: :roman }, lesson) == translated
+  expect in_roman(lesson) == expected
+}

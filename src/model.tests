@@ -5,6 +5,7 @@ import ./audit
 import ./columns { Column, Wording }
 import ./glossary
 import ./glossary_file
+import ./handout
 import ./outline
 import ./translation
 
@@ -254,7 +255,14 @@ fn nodes_used(rows: [Row], node: Node) -> List<Node> {
   used
 }
 
-fn spell_lesson(model: Model, writer: Writer, indent: Indent, steps: [Step]) -> Text {
+// With an `original`, each block is followed by a comment that has it as that writer spelled it.
+fn spell_lesson(
+  model: Model,
+  writer: Writer,
+  indent: Indent,
+  steps: [Step],
+  original: Writer? = none,
+) -> Text {
   var text = "", depth = -1
   for step in steps {
     if step.aside is some(aside) { text.add(" //{on_one_line(aside)}{step.ending.text}") }
@@ -262,6 +270,10 @@ fn spell_lesson(model: Model, writer: Writer, indent: Indent, steps: [Step]) -> 
     text.add(indent.text.repeat(depth) + spell_node(model, writer, step.node))
     if step.comment is some((comment, rest)) { text.add(comment.start + on_one_line(rest)) }
     text.add(step.ending.text)
+    if original is some(first) {
+      text.add("{indent.text.repeat(depth)}// {spell_node(model, first, step.node)}")
+      text.add(step.ending.text)
+    }
   }
 
   text
@@ -319,17 +331,19 @@ fn try_lesson(
   source = spell_lesson(model, :learner(from), indent, steps)
   glossary = glossary_of(model, sheet)
 
-  var broken_lines = List<Int>(), blocked_lines = List<Int>(), line = 0
+  var broken_lines = List<Int>(), blocked_lines = List<Int>(), unshown_lines = List<Int>(), line = 0
   for step in steps {
     line += if step.aside is none { 1 } else { 2 }
     if step.aside is some(aside) and has_soft_break(aside) { broken_lines.push(line - 1) }
     if step.comment is some((_, rest)) and has_soft_break(rest) { broken_lines.push(line) }
     if is_blocked(model, from, to, step.node) { blocked_lines.push(line) }
+    if has_soft_break(spell_node(model, :learner(from), step.node)) { unshown_lines.push(line) }
   }
 
   refused_lines = if broken_lines.is_empty() { blocked_lines } else { broken_lines }
   there = translation.translate(glossary, from, to, source) catch refusal {
     expect refusal.problems.map(problem => problem.line) == refused_lines
+    expect handout.translate(glossary, from, to, source) fails same and same == refusal
     return
   }
 
@@ -339,6 +353,18 @@ fn try_lesson(
     again = translation.translate(glossary, to.wording, back, there)
     expect again == spell_lesson(model, :program(back), indent, steps)
     if columns_of(model, from).size == 1 { expect again == source }
+  }
+
+  shown = handout.translate(glossary, from, to, source) catch refusal {
+    expect refusal.problems.map(problem => problem.line) == unshown_lines
+    return
+  }
+
+  expect unshown_lines == []
+  expect shown == spell_lesson(model, :program(to), indent, steps, :learner(from))
+  for back in columns_of(model, from) {
+    expect translation.translate(glossary, to.wording, back, shown)
+      == spell_lesson(model, :program(back), indent, steps, :learner(from))
   }
 }
 
