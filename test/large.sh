@@ -6,6 +6,11 @@ there_and_back() {
   "$PROGRAM" translate glossary.csv "$1" --from english --to syllabics > there
   "$PROGRAM" translate glossary.csv there --from syllabics --to english > back
   cmp "$1" back
+
+  # Each line of these lessons has a block, so every second line of a handout is an added one.
+  "$PROGRAM" translate glossary.csv "$1" --from english --to syllabics --show-original > handout
+  sed 's| // do$||; s|^ *|&// |' "$1" | paste -d '\n' there - > expected
+  awk 1 handout | cmp expected -  # Like paste, awk ends the last line.
 }
 
 # 10,000 blocks, and a lesson of 100,000 lines that uses them all.
