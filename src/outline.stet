@@ -27,6 +27,19 @@ pub spec fn line_text(line: Line) -> [u8] {
   line.before.bytes + syntax.text_of(block.form) + line.after.bytes
 }
 
+// How many of the text's last bytes are a line ending.
+spec fn ending_size(text: [u8]) -> Int {
+  if text.ends_with("\r\n") { 2 } else if text.last() is some('\r' | '\n') { 1 } else { 0 }
+}
+
+pub spec fn ending_of(line: Line) -> [u8] {
+  line.after.bytes[line.after.size - ending_size(line.after)..]
+}
+
+pub spec fn without_ending(line: Line) -> [u8] {
+  line_text(line)[..line_text(line).size - ending_size(line.after)]
+}
+
 // Whether the line's names, strings and comment are all kept apart from its block's words. None of
 // them starts in `before`, and a comment's two slashes aren't split between the block and `after`.
 pub spec fn is_well_split(line: Line) -> Bool {
@@ -53,6 +66,12 @@ spec fn is_one_line(text: [u8]) -> Bool {
   every at in 0..text.size - 1 { text[at] is not '\r' | '\n' or text[at..] == "\r\n".bytes }
 }
 
+// Whether no part of the line's ending is in its block.
+pub spec fn has_unbroken_block(line: Line) -> Bool {
+  block = line.block else return true
+  every byte in syntax.text_of(block.form) { byte is not '\r' | '\n' }
+}
+
 // Whether an editor may show this as several lines, other than by breaking a name or a string.
 spec fn has_soft_break(line: Line) -> Bool {
   blanks.has_soft_break(line.before)
@@ -68,6 +87,7 @@ pub fn parse(text: Str) -> List<Line> {
       is_well_split(line)
         and hides_no_words(line)
         and is_one_line(line_text(line))
+        and has_unbroken_block(line)
         and not has_soft_break(line)
         and (ends_with_break(line) or at == result.size - 1)
     }
@@ -80,6 +100,7 @@ pub fn parse(text: Str) -> List<Line> {
     invariant every line in lines { is_well_split(line) }
     invariant every line in lines { hides_no_words(line) }
     invariant every line in lines { is_one_line(line_text(line)) }
+    invariant every line in lines { has_unbroken_block(line) }
     invariant every line in lines { not has_soft_break(line) }
     invariant if problems.is_empty() {
       lines.size == at and every done in 0..min(at, split.size - 1) { ends_with_break(lines[done]) }
@@ -138,6 +159,8 @@ fn split_lines(text: Str) -> List<(Str, Str)> {
 
 // This is empty for a lesson's last line.
 pub fn Line.ending(self) -> Str {
+  claim result.bytes == ending_of(self)
+
   match @after.bytes {
     [.., '\r', '\n'] => "\r\n"
     [.., '\n'] => "\n"

@@ -221,6 +221,6 @@ pub proof fn spelling_is_ignored(
 }
 
 // `translate`, for a claim that has to tell a refusal, which is none, from a crash.
-fn translate_or_none(glossary: Glossary, from: Wording, to: Column, lesson: Str) -> Text? {
+pub fn translate_or_none(glossary: Glossary, from: Wording, to: Column, lesson: Str) -> Text? {
   translate(glossary, from, to, lesson) catch _ { none }
 }
