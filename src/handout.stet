@@ -2,6 +2,7 @@
 part proofs/handout
 
 import ./blanks
+import ./blocks
 import ./columns { Column, Wording }
 import ./glossary { Glossary }
 import ./outline { Line }
@@ -150,4 +151,53 @@ pub proof fn only_adds_originals(glossary: Glossary, from: Wording, to: Column, 
       and outline.parse(shown) returns lines {
     leaves_translation(source, target, lines, source.size)
   }
+}
+
+// A handout is never refused on the way back, and then has each of the lesson's blocks in its
+// place.
+pub proof fn there_and_back(glossary: Glossary, from: Column, to: Column, lesson: Str) {
+  claim if translate(glossary, from.wording, to, lesson) returns there
+      and translation.translate_or_none(glossary, to.wording, from, there) returns outcome {
+    outcome is some(back)
+      and outline.parse(lesson) returns first
+      and outline.parse(back) returns last
+      and last.size == place(first, first.size)
+      and every at in 0..first.size { has_come_back(glossary, from, first, last, at) }
+  }
+
+  if translate(glossary, from.wording, to, lesson) returns there
+      and outline.parse(lesson) returns first
+      and translation.translate_lines(glossary, from.wording, to, first) returns target
+      and outline.parse(there) returns middle {
+    can_go_back(glossary, from, to, first, target, middle, first.size)
+    if translation.translate(glossary, to.wording, from, there) returns back
+        and outline.parse(back) returns last {
+      prove every at in 0..first.size { has_come_back(glossary, from, first, last, at) } by {
+        comes_back(glossary, from, to, first, target, middle, last, at)
+      }
+    }
+  }
+}
+
+// Whether `last` has the lesson's line `at`: the same block at the same depth, with its original
+// still below it, or else the very same line.
+spec fn has_come_back(
+  glossary: Glossary,
+  from: Column,
+  first: [Line],
+  last: [Line],
+  at: Int,
+) -> Bool {
+  here = place(first, at)
+  if not (0 <= at < first.size and here < last.size) { return false }
+  a = first[at].block else return last[here] == first[at]
+
+  last[here].block is some(b)
+    and a.depth == b.depth
+    and here + 1 < last.size
+    and shows_original(last[here + 1], first[at])
+    and any block: blocks.Block {
+      blocks.means(glossary, from.wording, a.form, block)
+        and blocks.means(glossary, from.wording, b.form, block)
+    }
 }
