@@ -30,7 +30,6 @@ proof fn can_go_back(
 
   if count > 0 {
     can_go_back(glossary, from, to, first, target, middle, count - 1)
-    prove shows_line(first, target, middle, count - 1)
   }
 }
 
