@@ -96,12 +96,34 @@ it could hide a block, so the lesson is refused until you replace it:
 
     lesson.txt:1: this line has a soft line break (U+000B). Use an ordinary line break.
 
+## A bilingual handout
+With `--show-original`, `translate` adds a comment under each line that has a block:
+
+    $ printf 'start\n  move (10) steps  // not too far\n' > lesson.txt
+    $ out/lessons translate examples/glossary.csv lesson.txt --from english --to roman --show-original
+    mâcihtâ
+    // start
+      (10) tahkoskê  // not too far
+      // move (10) steps
+
+The added line has the block's indentation, and the block exactly as you typed it, with all its
+arguments. Your own comment stays on the translated line. A handout is a lesson too, and if you
+translate it again, its added lines stay like any other comments.
+
+A comment can't have a soft line break, so this option also refuses a lesson that has one in a name
+or a string. Remove the break, or translate without the option.
+
 ## What's proved, and what's tested
 **Proved,** for any glossary and any lesson, in a run that doesn't crash:
 - **There and back.** A lesson that was translated is never refused on the way back, with or without
   a label, however it mixed spellings. It then has the same blocks, nested in the same way, with each
   argument in the slot of the same name. If it had exactly the spellings that the way back asks for,
-  it comes back as the very same text.
+  it comes back as the very same text. That last part doesn't go for a handout, which keeps its
+  added lines.
+- **Handouts.** `--show-original` adds one line under each line that has a block, and no others. It's
+  a comment with that block just as it was typed, and ends as the original did. Taking out each added
+  line, with the line break before it, gives exactly the translation without the option. A lesson
+  that can be translated only lacks a handout if one of its blocks has a soft line break.
 - **Any spelling.** If a lesson is translated, so is one that has other accepted spellings of the
   same blocks, and to the very same text.
 - **The learner's text.** Reading and printing a lesson lose no character. No part of a name, a
@@ -121,9 +143,10 @@ it could hide a block, so the lesson is refused until you replace it:
   spelling of a slot's name.
 - **No guessing.** A phrase is only read or written if exactly one block has it, with its slots in
   just one order.
-- **Refusals.** Once its brackets, indentation and line breaks are accepted, a lesson is refused only
-  for lines that have an unknown phrase, a phrase with two readings, or a block that has no spelling
-  with one reading to be written in. Just those lines are listed, once each and in order.
+- **Refusals,** without `--show-original`. Once its brackets, indentation and line breaks are
+  accepted, a lesson is refused only for lines that have an unknown phrase, a phrase with two
+  readings, or a block that has no spelling with one reading to be written in. Just those lines are
+  listed, once each and in order.
 - **The check** finds every missing translation and every phrase with two readings, once each and in
   order, and nothing else. If it finds nothing, a block can only be refused for an unknown phrase.
 - **The commands.** `translate` prints the translation that was asked for and nothing else on standard
@@ -139,6 +162,8 @@ this check. That it never fails is only tested, with phrases of generated charac
   for it.
 - How indentation nests blocks, and just which brackets, indentation and glossaries are refused as
   malformed. Likewise which lines are listed for a soft line break, and which break is named.
+- That `--show-original` leaves a refused lesson's messages as they are, and which characters an
+  added line drops from the indentation as invisible.
 - The words of messages and hints, a glossary's row numbers, how the check's findings are printed,
   reading the command line, which file is opened, and the exit codes.
 
@@ -149,4 +174,5 @@ are tried on each character up to U+FFFF. Invisible characters are tried at each
 cells and a lesson, and soft line breaks in each part of a line. Row numbers are tried on generated
 sheets with empty rows and cells of several lines. A script takes 100,000 lines there and back with
 a glossary of 10,000 blocks, and does the same for a number of three million digits. It also
-respells a lesson with 20,000 labelled columns.
+respells a lesson with 20,000 labelled columns. Handouts are compared with the model too, and are
+tried with generated indentation and line endings, and on the script's 100,000 lines.
