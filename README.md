@@ -117,15 +117,15 @@ or a string. Remove the break, or translate without the option.
 **Proved,** for any glossary and any lesson, in a run that doesn't crash:
 - **There and back.** A lesson that was translated is never refused on the way back, with or without
   a label, however it mixed spellings. It then has the same blocks, nested in the same way, with each
-  argument in the slot of the same name. If it had exactly the spellings that the way back asks for,
-  it comes back as the very same text. That last part doesn't go for a handout, which keeps its
-  added lines.
+  argument in the slot of the same name. If it was spelled and spaced exactly as the way back writes
+  it, it comes back as the very same text. A handout comes back with the same blocks too, and keeps
+  its added lines.
 - **Handouts.** `--show-original` adds one line under each line that has a block, and no others. It's
   a comment with that block just as it was typed, and ends as the original did. Taking out each added
-  line, with the line break before it, gives exactly the translation without the option. A lesson
-  that can be translated only lacks a handout if one of its blocks has a soft line break.
-- **Any spelling.** If a lesson is translated, so is one that has other accepted spellings of the
-  same blocks, and to the very same text.
+  line, with the line break before it, gives exactly the translation without the option. The only
+  extra reason to refuse a lesson with this option is a soft line break in a name or a string.
+- **Any spelling.** Retyping a lesson's blocks in other accepted spellings never changes its
+  translation.
 - **The learner's text.** Reading and printing a lesson lose no character. No part of a name, a
   string or a comment is taken for a block's words, and a translation leaves all of them as they
   were, along with its numbers and indentation.
@@ -136,22 +136,27 @@ or a string. Remove the break, or translate without the option.
   invisible characters. A comment runs to the next LF or CR. A lesson that's translated has no soft
   line break outside its names and strings.
 - **The teachers' wording.** A translated block is spelled exactly as one of its own row's cells. That's
-  the one that was asked for if it has one reading, or else the wording's first that has. A glossary
-  that's accepted has one block for each row that has a phrase, with a spelling for each filled cell,
-  under its column's wording and label, in the order above. A phrase's words and slots, put back
-  together, are that cell's text, apart from spaces and invisible characters around it, and the
-  spelling of a slot's name.
+  the one that was asked for if it has one reading, or else the wording's first that has.
+- **Reading the glossary.** Each row that has a phrase becomes one block. Each filled cell in a
+  wording's columns becomes one of its spellings, in the order given under "Several spellings". A
+  spelling has its cell's exact words and slots, apart from spaces and invisible characters around
+  the phrase, and how a slot's name was typed.
 - **No guessing.** A phrase is only read or written if exactly one block has it, with its slots in
   just one order.
 - **Refusals,** without `--show-original`. Once its brackets, indentation and line breaks are
   accepted, a lesson is refused only for lines that have an unknown phrase, a phrase with two
-  readings, or a block that has no spelling with one reading to be written in. Just those lines are
-  listed, once each and in order.
+  readings, or a block that has no spelling with one reading to be written in. All of those lines
+  are found, and no others, once each and in order.
 - **The check** finds every missing translation and every phrase with two readings, once each and in
-  order, and nothing else. If it finds nothing, a block can only be refused for an unknown phrase.
+  order, and nothing else. If it finds nothing, no lesson is refused for either of those reasons.
 - **The commands.** `translate` prints the translation that was asked for and nothing else on standard
   output, and no part of it if the lesson is refused. It only succeeds if the glossary has the labels
   that were named. `check` looks at the glossary that was read, and only passes if it found nothing.
+
+These rules only cover the columns whose titles are recognized. If the wording in a labelled title
+is misspelled, or has an invisible character in or beside it, that column is taken for notes without
+warning. The check then misses its phrases, and one that it shares with another row is read as that
+row's. To be sure that a column is recognized, name it in `--to`, which refuses one that isn't.
 
 **Checked on every run:** the translation's text is parsed again before it's printed, and the program
 crashes unless that gives the very lines that were meant. The proofs about a whole lesson rely on
@@ -164,6 +169,8 @@ this check. That it never fails is only tested, with phrases of generated charac
   malformed. Likewise which lines are listed for a soft line break, and which break is named.
 - That `--show-original` leaves a refused lesson's messages as they are, and which characters an
   added line drops from the indentation as invisible.
+- That the command prints a message for every refused line that was found, and adds no refusal of
+  its own to those above once it has read the files and found the labels.
 - The words of messages and hints, a glossary's row numbers, how the check's findings are printed,
   reading the command line, which file is opened, and the exit codes.
 
