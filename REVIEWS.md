@@ -47,3 +47,58 @@ These were seen too. They follow the rules as written, but could hurt a user.
    A number goes in parentheses, with only digits…`. The same character among the words is ignored.
 6. **A glossary whose lines end in CR alone is refused,** with `a CR isn't followed by an LF`, though
    a lesson's may. The message doesn't tell a teacher how to mend it.
+
+## 2027-01-08, a second review, at cfaff88
+One small bug was found, in a hint. No code has changed since the review above, and its bug is still
+there. This review looked where that one didn't:
+- Every Unicode character at the start, middle and end of a phrase and beside a slot. Each that the
+  glossary accepted went through all three wordings and came back the same, in names and comments too.
+  Each of 13,231 characters that can be decomposed matched its decomposed form.
+- 20,000 glossaries and lessons with random damage, on both the ordinary and the release build. The
+  two agreed and never crashed. Every translation and handout could be translated back, and
+  `--show-original` never changed a refusal.
+- Hints, with many accents and hyphens. Sheets with semicolons, tabs, blank lines at the top, 16,384
+  columns or a million rows. Odd options and file names, a terminal, closed streams, non-blocking
+  pipes and a limit on file size. Glossaries and handouts that were joined end to end.
+- A string of 5 MB nested 1,000 deep, 5,000 levels of indentation, 400,000 accents on one letter, and
+  300,000 lines that each need a hint. None crashed or took over 2 s.
+
+### Bug: the syllabics hyphen isn't counted as a hyphen, so a learner gets no hint
+`᐀` is U+1400, CANADIAN SYLLABICS HYPHEN. The Cree is a placeholder.
+
+    $ printf 'english,roman,syllabics\nstop,kâ-nakît,ᑳ᐀ᓇᑮᐟ\n' > g.csv
+    $ echo ᑳᓇᑮᐟ | tmp/main translate g.csv --from syllabics --to english
+    standard input:1: no syllabics phrase matches "ᑳᓇᑮᐟ"
+
+**The right answer:** the message should go on, `. Did you mean the syllabics phrase "ᑳ᐀ᓇᑮᐟ"?`.
+NOTES.md says that an unknown phrase gets a hint "if it matches one apart from accents, case, spaces
+and hyphens", and this is the hyphen of one of the program's own scripts. With `-` or U+2010 in that
+cell, the hint is given.
+
+**What it did:** it rightly refused the lesson, but gave no hint. Nor is there one if the learner types
+`-` or a space for the glossary's `᐀`, or `᐀` for the glossary's `-`. No translation is wrong.
+
+### For the owner to decide
+None of these is counted as a bug. The first four give exit code 0 and no warning.
+1. **A mark for "not done yet" is taken for a translation.** If the syllabics cell for `jump` has `?`,
+   `—`, `TODO`, or a spreadsheet's own `#N/A` or `#NAME?`, the check passes and `jump` is translated as
+   that. The check only notices once two rows of a wording have the same mark.
+2. **Two glossaries that are joined can swap their wordings.** Add the rows `english,syllabics,roman`
+   and `stop,ᓇᑮ,nakî` to a glossary that starts `english,roman,syllabics`. The second row of titles is
+   taken for a block, the check passes, and `--to roman` writes `stop` as `ᓇᑮ`.
+3. **Joining handouts can hide a block.** If a lesson has no final line ending, its handout ends in a
+   comment that has none, as the ticket asks. Print the handouts of `start` and `move (1) steps` into
+   one file, and its second line is `// start(1) tahkoskê`. Translating that file leaves the move in
+   Roman. Without `--show-original`, the joined file is refused.
+4. **A name that isn't closed can swallow a block.** `set [x to (1)`, U+000B, `set [y] to (2)` looks
+   like two lines, but becomes one block, `(2) astâ [x to (1)`, U+000B, `set [y]`. That's allowed, since
+   a name may have a soft line break, but it's the harm that rule 7 is about.
+5. **A stray space before the first block is blamed on the other lines.** For ` start`, `start`,
+   `start`, lines 2 and 3 get `the indentation doesn't line up with any block above`, and line 1, which
+   is the one to mend, gets nothing.
+6. **Curly quotes get no hint.** A word processor makes `say “hi” (2) times`, which gets only
+   `no english phrase matches "say “hi” {} times"`.
+7. **NOTES.md gives the wrong order for hints.** It says "the first row that has one", but the `--from`
+   wording is tried first, and then the others in turn. With the rows `mina,a,b` and `c,mîna,d`, `mina`
+   in a Roman or syllabics lesson gets row 3's `mîna`, not row 2's English `mina`. Trying the `--from`
+   wording first seems right, so it may be the note that should change.
