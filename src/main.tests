@@ -240,6 +240,28 @@ test "a labelled cell that has other slots makes the glossary malformed" with sc
   })
 }
 
+test "an invisible character in a title doesn't hide a phrase's second reading" with scenarios {
+  with_tool(() => {
+    titles = "english,roman,syllabics,roman\u{200b}:plain\n"
+    write_file("g.csv", titles + "stop,nakî,ᓇᑮ,naki\npause,naki,ᓇᑭ,\n")
+    message = `the roman phrase "naki" could mean glossary row 2 ("stop", "ᓇᑮ")`
+      + ` or row 3 ("pause", "ᓇᑭ")`
+    expect run_command("translate g.csv --from roman --to english", input: "naki\n")
+      == CommandResult { exit_code: 1, stderr: "standard input:1: {message}\n" }
+    expect run_command("check g.csv")
+      == CommandResult { exit_code: 1, stdout: "g.csv:2: {message}\n" }
+  })
+}
+
+test "any title may have invisible characters, but a misspelled one is for notes" with scenarios {
+  with_tool(() => {
+    titles = "Eng\u{ad}lish,roman\u{2060},syllabics,\u{feff} Ro\u{200b}man:plain,romn:old\n"
+    write_file("g.csv", titles + "start,mâcihtâ,ᒫᒋᐦᑖ,macihta,nakî\nstop,nakî,ᓇᑮ,,\n")
+    expect run_command("{to_roman}:plain", input: "start\n  stop\n")
+      == CommandResult { stdout: "macihta\n  nakî\n" }
+  })
+}
+
 const for_handouts = """
   english,roman,syllabics,roman:plain,notes
   start,mâcihtâ,ᒫᒋᐦᑖ,macihta,placeholder Cree (not reviewed)
