@@ -40,6 +40,9 @@ data Labelled { wording: Wording, skipped: Three }
 type LabelledColumns = List<Labelled> where it.size <= 4
 data Model { rows: Rows, labelled: LabelledColumns }
 
+// An invisible character that came with a title. Each number is taken modulo what it picks from.
+data Pasted { title: u8, place: u8, character: u8 }
+
 // How the spreadsheet was arranged and saved. Each note takes two lines.
 data Sheet {
   separator: Three,
@@ -47,6 +50,7 @@ data Sheet {
   notes_at: Four?,
   quotes_all: Bool,
   is_from_windows: Bool,
+  pasted: List<Pasted>,
 }
 
 table Sample | text: Str {
@@ -197,6 +201,17 @@ fn csv_row(sheet: Sheet, phrases: [Text], note: Str, labelled: [Labelled] = []) 
   quoted.join(separator) + if sheet.is_from_windows { "\r\n" } else { "\n" }
 }
 
+fn as_pasted(sheet: Sheet, titles: [Text]) -> List<Text> {
+  var pasted = titles.map(title => title.char_list())
+  choices = invisibles.char_list()
+  for each in sheet.pasted {
+    edit title = pasted[each.title % titles.size]
+    title.insert(each.place % (title.size + 1), choices[each.character % choices.size])
+  }
+
+  pasted.map(title => title.map(c => "{c}").join(""))
+}
+
 fn glossary_of(model: Model, sheet: Sheet) -> glossary.Glossary {
   labelled = List.filled_by(model.labelled.size, at => labelled_column(model, at))
   all = Wording.all.map(wording => Column { wording }) + labelled
@@ -207,7 +222,7 @@ fn glossary_of(model: Model, sheet: Sheet) -> glossary.Glossary {
 
   slots: List<Text> = [`{a}`, `{b}`, `{c}`]
   var text = if sheet.is_from_windows { "\u{feff}" } else { "" }
-  text.add(csv_row(sheet, titles, "notes, on roman; english", model.labelled))
+  text.add(csv_row(sheet, as_pasted(sheet, titles), "notes, on roman; english", model.labelled))
   for id in 0..model.rows.size {
     phrases = all.map(column => {
       cell_of(model, id, column).map(cell => spell(model.rows, id, cell, slots)) else ""
@@ -586,5 +601,21 @@ test "a lesson's words and indentation are read as they look" {
     expect outline.parse(lesson).filter_map(line => line.block?.depth) == [0, 1, 2, 1, 0]
     expect as_seen(translation.translate(glossary, :english, Column { wording: :roman }, lesson))
       == ["kâ ᐅ", "  (kâ ᐅ) itwê", "", "    kâ ᐅ", "  kâ ᐅ", "kâ ᐅ"]
+  }
+}
+
+fn seen_with_titles(titles: Str) -> List<Text> {
+  glossary = glossary_file.parse("{titles}\nstop,nakî,ᓇᑮ,naki\npause,naki,ᓇᑭ,") catch refusal {
+    return refusal.problems.map(problem => "{problem.line}: {problem.message}")
+  }
+
+  glossary.columns.map(column => column.text()) + audit.problems(glossary).map(gap => gap.message)
+}
+
+test "a first row is accepted or refused as it looks" {
+  last = each(" Roman : a b ", "roman", "roman:", "romn:a", "notes: roman", "")
+  titles = "english, Roman ,syllabics,{last}"
+  for disguised in disguises(titles) {
+    expect seen_with_titles(disguised) == seen_with_titles(titles)
   }
 }
