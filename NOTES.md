@@ -6,6 +6,9 @@
   translated back (rules 1 and 10). Changing it would break rule 14. So for now such a lesson is
   refused, with this option only. To accept it, one of those rules, or the one about soft line breaks
   in comments, needs an exception.
+- Should a mark that changes the direction of text, such as U+200E, be ignored in a title (rule 15)?
+  Titles ignore just what phrases do, and a phrase that has such a mark is refused. So for now a
+  wording that has one counts as misspelled, and a labelled column is then taken for notes.
 
 ## Rules that must always hold
 1. Translating a lesson there and back gives me the same blocks, nested in the same way.
@@ -27,6 +30,7 @@
 13. If I take out each line that `--show-original` added, with the line break before it, I have
     exactly the translation that I get without the option.
 14. Each added line shows the block above it just as I typed it.
+15. Invisible characters in my glossary's titles never change an answer.
 
 ## Other rules
 - The file formats are those in README.md. Every argument is in brackets or quotes, so a learner's
@@ -49,9 +53,9 @@
   label. Labels are checked before the lesson is read, and `--from`'s comes first.
 - A row with several bad phrases is refused for the first, taking the main columns before the
   labelled ones. A first row with several bad labels is refused for the leftmost.
-- An invisible character, such as a soft hyphen or a zero-width space, doesn't count in a phrase or
-  in indentation. A cell that has only those and spaces is empty, and those that start a cell are
-  dropped. Any others in the glossary are written as they are.
+- An invisible character, such as a soft hyphen or a zero-width space, doesn't count in a title, a
+  phrase or indentation. A cell that has only those and spaces is empty, and those that start a cell
+  are dropped. Any others in a phrase are written as they are.
 - A gap in the glossary only stops the lessons that need it, but a malformed row stops every command.
 - A phrase can't contain `( ) [ ] "`, `//` or a control character, end with `/`, be only a number,
   or use a slot twice, since it couldn't be read back from a lesson.

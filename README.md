@@ -46,6 +46,7 @@ the lines that stop it are listed. The program never changes a file.
 ## The glossary
 It's a spreadsheet saved as "CSV UTF-8", with a row for each block. The first row names the columns
 `syllabics`, `roman` and `english`, in any order. Other columns hold more spellings, or your own notes.
+Invisible characters, which may come with pasted text, don't count in a title or a phrase.
 
     english,roman,syllabics
     say {message} {count} times,{count}-wâw {message} itwê,{count}ᐚᐤ {message} ᐃᑘ
@@ -141,6 +142,7 @@ or a string. Remove the break, or translate without the option.
   wording's columns becomes one of its spellings, in the order given under "Several spellings". A
   spelling has its cell's exact words and slots, apart from spaces and invisible characters around
   the phrase, and how a slot's name was typed.
+- **Titles.** Two that differ only in invisible characters name the same column, or are both for notes.
 - **No guessing.** A phrase is only read or written if exactly one block has it, with its slots in
   just one order.
 - **Refusals,** without `--show-original`. Once its brackets, indentation and line breaks are
@@ -154,17 +156,17 @@ or a string. Remove the break, or translate without the option.
   that were named. `check` looks at the glossary that was read, and only passes if it found nothing.
 
 These rules only cover the columns whose titles are recognized. If the wording in a labelled title
-is misspelled, or has an invisible character in or beside it, that column is taken for notes without
-warning. The check then misses its phrases, and one that it shares with another row is read as that
-row's. To be sure that a column is recognized, name it in `--to`, which refuses one that isn't.
+is misspelled, that column is taken for notes without warning. The check then misses its phrases, and
+one that it shares with another row is read as that row's. To be sure that a column is recognized,
+name it in `--to`, which refuses one that isn't.
 
 **Checked on every run:** the translation's text is parsed again before it's printed, and the program
 crashes unless that gives the very lines that were meant. The proofs about a whole lesson rely on
 this check. That it never fails is only tested, with phrases of generated characters.
 
 **Only tested,** since the proofs stop here:
-- Which spellings count as the same phrase, slot name or label. The proofs take the program's word
-  for it.
+- Which spellings count as the same phrase, slot name or label, and how a title's invisible
+  characters are left out. The proofs take the program's word for it.
 - How indentation nests blocks, and just which brackets, indentation and glossaries are refused as
   malformed. Likewise which lines are listed for a soft line break, and which break is named.
 - That `--show-original` leaves a refused lesson's messages as they are, and which characters an

@@ -24,7 +24,8 @@ pub spec fn names(title: Str, column: Column) -> Bool {
 pub fn Column.from_title(title: Str) -> Column? {
   claim every column: Column { (result == column) == names(title, column) }
 
-  (name, label) = title.cut(':')
+  seen = blanks.without_invisible(title)
+  (name, label) = seen.cut(':')
   wording = try Wording.from_name(unicode.trim(name).lower_ascii())
   Column { wording, label: label.map(typed => phrases.normalize(typed)) }
 }
