@@ -262,6 +262,62 @@ test "any title may have invisible characters, but a misspelled one is for notes
   })
 }
 
+test "check lists a spreadsheet's error value as a missing translation" with scenarios {
+  with_tool(() => {
+    write_file(
+      "g.csv",
+      """
+        english,roman,syllabics
+        jump,kwâskohti,#N/A
+        move \{n} steps, #NAME?\u{200b} ,\{n} ᑕᐦᑯᐢᑫ
+        stop,nakî,TODO
+        start,mâcihtâ,#N/A
+
+        """,
+    )
+    stdout = """
+      g.csv:2: there's no syllabics phrase for glossary row 2 ("jump", "kwâskohti")
+      g.csv:3: there's no roman phrase for glossary row 3 ("move \{n} steps", "\{n} ᑕᐦᑯᐢᑫ")
+      g.csv:5: there's no syllabics phrase for glossary row 5 ("start", "mâcihtâ")
+
+      """
+    expect run_command("check g.csv") == CommandResult { exit_code: 1, stdout }
+  })
+}
+
+test "an error value is never a block's translation, but a learner may write one" with scenarios {
+  with_tool(() => {
+    write_file(
+      "g.csv",
+      """
+        english,roman,syllabics,roman:macrons,roman:plain
+        start,#REF!,ᒫᒋᐦᑖ,#VALUE!,macihta
+        move \{n} steps,\{n} tahkoskê,#DIV/0!,#ERROR!,
+        # of \{list},\{list} #,\{list} ᐊᑭᐦᑖ,,
+
+        """,
+    )
+    write_file("in", "start\n  move (# of [#N/A]) steps  // #REF!\n")
+    expect run_command("{to_roman}:macrons in")
+      == CommandResult { stdout: "macihta\n  ([#N/A] #) tahkoskê  // #REF!\n" }
+    expect run_command("translate g.csv --from roman --to english", input: "#REF!")
+      == CommandResult {
+        exit_code: 1,
+        stderr: "standard input:1: no roman phrase matches \"#REF!\"\n",
+      }
+  })
+}
+
+test "a lesson that needs a cell with an error value is refused" with scenarios {
+  with_tool(() => {
+    write_file("g.csv", "english,roman,syllabics\njump,kwâskohti,#N/A\n")
+    stderr = "standard input:1: there's no syllabics phrase for glossary row 2"
+      + " (\"jump\", \"kwâskohti\")\n"
+    expect run_command("translate g.csv --from english --to syllabics", input: "jump")
+      == CommandResult { exit_code: 1, stderr }
+  })
+}
+
 const for_handouts = """
   english,roman,syllabics,roman:plain,notes
   start,mâcihtâ,ᒫᒋᐦᑖ,macihta,placeholder Cree (not reviewed)
