@@ -52,11 +52,11 @@ spec fn is_before(a: PlacedColumn, b: PlacedColumn) -> Bool {
   }
 }
 
-// The row's cell at this place, unless it's blank.
+// The row's cell at this place, unless it counts as empty.
 spec fn cell_at(row: [Text], at: Size) -> Str? {
   cell = try row.get(at)
   if cell.size > Size.max_items() { return none }  // Only a proof's text can be this long.
-  if blanks.trim(cell).is_empty() { none } else { blanks.trim(cell) }
+  if phrases.counts_as_empty(cell) { none } else { blanks.trim(cell) }
 }
 
 spec fn has_phrases(header: Header, row: [Text]) -> Bool {

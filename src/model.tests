@@ -43,6 +43,18 @@ data Model { rows: Rows, labelled: LabelledColumns }
 // An invisible character that came with a title. Each number is taken modulo what it picks from.
 data Pasted { title: u8, place: u8, character: u8 }
 
+table ErrorValue | text: Str {
+  not_available  | "#N/A"
+  name           | "#NAME?"
+  reference      | "#REF!"
+  value          | "#VALUE!"
+  division       | "#DIV/0!"
+  number         | "#NUM!"
+  null           | "#NULL!"
+  spill          | "#SPILL!"
+  error          | "#ERROR!"
+}
+
 // How the spreadsheet was arranged and saved. Each note takes two lines.
 data Sheet {
   separator: Three,
@@ -51,6 +63,7 @@ data Sheet {
   quotes_all: Bool,
   is_from_windows: Bool,
   pasted: List<Pasted>,
+  in_gaps: [ErrorValue?; 3],  // What each wording's cells have where there's no phrase.
 }
 
 table Sample | text: Str {
@@ -225,7 +238,9 @@ fn glossary_of(model: Model, sheet: Sheet) -> glossary.Glossary {
   text.add(csv_row(sheet, as_pasted(sheet, titles), "notes, on roman; english", model.labelled))
   for id in 0..model.rows.size {
     phrases = all.map(column => {
-      cell_of(model, id, column).map(cell => spell(model.rows, id, cell, slots)) else ""
+      cell_of(model, id, column).map(cell => spell(model.rows, id, cell, slots))
+        else sheet.in_gaps[Int(column.wording)]?.text
+        else ""
     })
 
     text.add(csv_row(sheet, phrases, "\"kâ ᐅ\" (\{\n,;\t", model.labelled))
@@ -618,4 +633,39 @@ test "a first row is accepted or refused as it looks" {
   for disguised in disguises(titles) {
     expect seen_with_titles(disguised) == seen_with_titles(titles)
   }
+}
+
+test "an error value is treated as an empty cell is, whatever can't be seen in or around it" {
+  (error, space) = (each(ErrorValue.all).text, each("", " ", "\t\u{a0}", "\u{b}"))
+  rival = each("a", `a {x}`)
+  for cell in ["{space}{error}{space}"] + disguises("{space}{error}{space}") {
+    expect seen_with_cell(cell, rival) == seen_with_cell("", rival)
+  }
+}
+
+test "a row that has only error values is skipped" {
+  error = each(ErrorValue.all).text
+  glossary = glossary_file.parse("english,roman,syllabics,roman:a\n{error},,{error},{error}")
+  expect glossary.entries.is_empty()
+}
+
+test "a cell that's only like an error value is still a phrase" {
+  error = each(ErrorValue.all).text
+  cell = each(
+    error.lower_ascii(),
+    error[1..],
+    error.replace("#", "# "),
+    "{error} a",
+    "a {error}",
+    "{error}{error}",
+    "{error}\{x}",
+    "TODO",
+    "?",
+    "#NA",
+    "#REF",
+    "#CALC!",
+    "####",
+  )
+  glossary = glossary_file.parse("english,roman,syllabics\n,{cell},")
+  expect glossary.entries[0].first_spelling(:roman)?.phrase.text() == cell
 }

@@ -14,6 +14,9 @@ pub type Phrase {
     every j in 0..i { @slots[j] != @slots[i] }
   }
 
+  // Lessons are only read and written with Phrases, so an error value never stands for a block.
+  claim if @key is [only] { not is_error_value(only) }
+
 pub table Mistake | message: Str {
   unpaired_brace  | "its braces don't pair up"
   unnamed_slot    | "a slot has no name"
@@ -22,6 +25,17 @@ pub table Mistake | message: Str {
   slash           | "it has // or ends with /, which could start a comment"
   number          | "it's only a number, so it couldn't be told from an argument"
   control         | "it has a line break, a tab or another control character"
+}
+
+// Whether this is what a spreadsheet leaves in a cell whose formula went wrong.
+fn is_error_value(seen: Str) -> Bool {
+  seen is "#N/A" | "#NAME?" | "#REF!" | "#VALUE!" | "#DIV/0!" | "#NUM!" | "#NULL!" | "#SPILL!"
+    | "#ERROR!"
+}
+
+// Whether the cell has nothing that a teacher wrote.
+pub spec fn counts_as_empty(cell: Str) -> Bool {
+  blanks.trim(cell).is_empty() or is_error_value(normalize(blanks.trim(cell)))
 }
 
 // Whether the text is just the phrase's words, with each slot's name in braces between them.
