@@ -31,6 +31,7 @@
     exactly the translation that I get without the option.
 14. Each added line shows the block above it just as I typed it.
 15. Invisible characters in my glossary's titles never change an answer.
+16. A spreadsheet's error value, of those in README.md, is never read or written as a block's phrase.
 
 ## Other rules
 - The file formats are those in README.md. Every argument is in brackets or quotes, so a learner's

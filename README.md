@@ -54,6 +54,11 @@ Invisible characters, which may come with pasted text, don't count in a title or
 A slot is a name in braces. A block has the same slots in every spelling, in any order, and a slot
 may touch a word. Leave a cell empty until it has a translation.
 
+A cell also counts as empty if, apart from invisible characters and the spaces around it, it's exactly
+one of a spreadsheet's error values: `#N/A`, `#NAME?`, `#REF!`, `#VALUE!`, `#DIV/0!`, `#NUM!`, `#NULL!`,
+`#SPILL!` or `#ERROR!`. **Anything else, such as `TODO` or `?`, is a phrase.** The check can't tell it
+from a translation, and it's written into lessons.
+
 Messages give the row that your spreadsheet shows, counting from 1 and including empty rows. Only
 text that isn't valid CSV, such as an unclosed quote, is reported by its line in the file, since
 that's mended in a text editor.
@@ -141,7 +146,8 @@ or a string. Remove the break, or translate without the option.
 - **Reading the glossary.** Each row that has a phrase becomes one block. Each filled cell in a
   wording's columns becomes one of its spellings, in the order given under "Several spellings". A
   spelling has its cell's exact words and slots, apart from spaces and invisible characters around
-  the phrase, and how a slot's name was typed.
+  the phrase, and how a slot's name was typed. A cell with only an error value counts as empty, and
+  no block has one as its phrase.
 - **Titles.** Two that differ only in invisible characters name the same column, or are both for notes.
 - **No guessing.** A phrase is only read or written if exactly one block has it, with its slots in
   just one order.
@@ -166,7 +172,7 @@ this check. That it never fails is only tested, with phrases of generated charac
 
 **Only tested,** since the proofs stop here:
 - Which spellings count as the same phrase, slot name or label, and how a title's invisible
-  characters are left out. The proofs take the program's word for it.
+  characters are left out. The proofs take the program's word for it, and for the list of error values.
 - How indentation nests blocks, and just which brackets, indentation and glossaries are refused as
   malformed. Likewise which lines are listed for a soft line break, and which break is named.
 - That `--show-original` leaves a refused lesson's messages as they are, and which characters an

@@ -218,12 +218,11 @@ fn add_row(edit glossary: Glossary, header: Header, cells: [Text], row: Int) {
     invariant are_spellings_for(entry.spellings, header.columns[..done], cells)
 
     PlacedColumn { at, column } = placed
-    if blanks.trim(cells[at]).is_empty() { continue }
-    phrase = phrases.parse(cells[at]) catch mistake {
+    parsed = phrases.parse(cells[at]) catch mistake {
       fail Refusal.at(row, "the {column} phrase can't be used: {mistake.message}")
     }
 
-    entry.spellings.push(Spelling { column, phrase })
+    if parsed is some(phrase) { entry.spellings.push(Spelling { column, phrase }) }
   }
 
   if entry.spellings.is_empty() { return }

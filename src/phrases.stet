@@ -66,20 +66,23 @@ spec fn text_before(words: [Text], names: [Text], count: Int) -> [u8] {
   text_before(words, names, count - 1) + words[count - 1].bytes + slot
 }
 
-// Refuses any phrase that, once it was written into a lesson, would be read as something else.
-pub fn parse(cell: Str) -> Phrase {
-  require not blanks.trim(cell).is_empty()
-  claim if succeeds { spells(blanks.trim(cell), result) }
-  claim if succeeds {
-    every part in result.words { syntax.is_only_words(part) }
+// Returns none for a cell that counts as empty. Refuses any phrase that, once it was written into a
+// lesson, would be read as something else.
+pub fn parse(cell: Str) -> Phrase? {
+  claim (succeeds and result is none) == counts_as_empty(cell)
+  claim if succeeds and result is some(phrase) { spells(blanks.trim(cell), phrase) }
+  claim if succeeds and result is some(phrase) {
+    every part in phrase.words { syntax.is_only_words(part) }
   }
 
   text = blanks.trim(cell)
+  if text.is_empty() { return none }
+  seen = normalize(text)
+  if is_error_value(seen) { return none }
+
   if text.chars.any(c => c.is_unsafe_to_print()) { fail Mistake.control }
   if text.find_in(syntax.brackets) is not none { fail Mistake.bracket }
   if text.contains(syntax.comment_mark) { fail Mistake.slash }
-
-  seen = normalize(text)
   if seen.contains(syntax.comment_mark) or seen.ends_with("/") { fail Mistake.slash }
   if syntax.is_number(seen) { fail Mistake.number }
 

@@ -1,19 +1,21 @@
-fn key(cell: Str) -> Key { parse(cell).key }
+fn phrase_in(cell: Str) -> Phrase { parse(cell) else panic("expected a phrase") }
+
+fn key(cell: Str) -> Key { phrase_in(cell).key }
 
 test "a phrase is split at its slots, and keeps the teachers' spelling" {
-  phrase = parse(` { count }-wâw  {ᑮᑿᕀ} ` + "ᑳ\u{202f}ᐃᑘ\n")
+  phrase = phrase_in(` { count }-wâw  {ᑮᑿᕀ} ` + "ᑳ\u{202f}ᐃᑘ\n")
   expect phrase.words == ["", "-wâw  ", " ᑳ\u{202f}ᐃᑘ"] and phrase.slots == ["count", "ᑮᑿᕀ"]
   expect phrase.text() == `{count}-wâw  {ᑮᑿᕀ} ` + "ᑳ\u{202f}ᐃᑘ"
 }
 
 test "an emoji keeps its invisible characters" {
   text = each("➡\u{fe0f}", "🧑\u{200d}🏫 a", "1\u{fe0f}\u{20e3}")
-  expect parse(text).text() == text
+  expect phrase_in(text).text() == text
 }
 
 test "punctuation and digits are words" {
   text = each(`{a} / {b}`, `item # of {a}`, `10 ^ {a}`, `{a} < {b}?`, `{a}{b}`, `-{a}`, `{a}`)
-  expect parse(text).text() == text
+  expect phrase_in(text).text() == text
 }
 
 test "a phrase that couldn't be read back from a lesson is refused" {
@@ -31,7 +33,7 @@ test "a phrase can't use a lesson's own punctuation" {
 
 test "a soft line break is dropped at either end of a cell, and refused inside it" {
   soft = each("\u{b}", "\u{c}", "\u{85}", "\u{2028}", "\u{2029}")
-  expect parse("{soft}a b{soft}").text() == "a b"
+  expect phrase_in("{soft}a b{soft}").text() == "a b"
   expect parse("a{soft}b") fails Mistake.control
 }
 
