@@ -318,6 +318,20 @@ test "a lesson that needs a cell with an error value is refused" with scenarios 
   })
 }
 
+test "a second row of titles stops every command" with scenarios {
+  rows = each(
+    "english,roman,syllabics\nstart,mâcihtâ,ᒫᒋᐦᑖ\nenglish,syllabics,roman\nstop,ᓇᑮ,nakî\n",
+    "english,roman,syllabics,notes\nstart,mâcihtâ,ᒫᒋᐦᑖ,\"two\nlines\"\n"
+      + "\u{feff}English,syllabics,notes,Roman\nstop,ᓇᑮ,new,nakî\n",
+  )
+  with_tool(() => {
+    write_file("g.csv", rows)
+    stderr = "g.csv:3: this row names the columns again. Only the first row may have titles.\n"
+    expect run_command(to_roman, input: "stop\n") == CommandResult { exit_code: 2, stderr }
+    expect run_command("check g.csv") == CommandResult { exit_code: 2, stderr }
+  })
+}
+
 const for_handouts = """
   english,roman,syllabics,roman:plain,notes
   start,mâcihtâ,ᒫᒋᐦᑖ,macihta,placeholder Cree (not reviewed)
