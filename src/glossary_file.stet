@@ -52,6 +52,16 @@ spec fn is_before(a: PlacedColumn, b: PlacedColumn) -> Bool {
   }
 }
 
+// Whether the row's cells, read as titles, name all three main columns.
+spec fn is_row_of_titles(row: [Text]) -> Bool {
+  every wording: Wording {
+    // Only a proof's text can be longer than this.
+    any cell in row {
+      cell.size <= Size.max_items() and columns.names(cell, Column { wording })
+    }
+  }
+}
+
 // The row's cell at this place, unless it counts as empty.
 spec fn cell_at(row: [Text], at: Size) -> Str? {
   cell = try row.get(at)
@@ -88,7 +98,8 @@ spec fn are_entries_for(entries: [Entry], header: Header, rows: [List<Text>]) ->
 
 spec data Sheet { header: Header, rows: List<List<Text>> }
 
-// Whether the sheet has all of the file's cells, and the glossary has just the sheet's phrases.
+// Whether the sheet has all of the file's cells, with titles in its first row only, and the
+// glossary has just the sheet's phrases.
 spec fn is_read_from(glossary: Glossary, text: Str, sheet: Sheet) -> Bool {
   Sheet { header, rows } = sheet
   table_cells = cells_in(text, header.separator)
@@ -96,6 +107,7 @@ spec fn is_read_from(glossary: Glossary, text: Str, sheet: Sheet) -> Bool {
     and glossary.columns == header.columns.map(placed => placed.column)
     and table_cells.size == rows.size + 1
     and (every at in 0..rows.size { is_row(rows[at], table_cells[at + 1]) })
+    and (every row in rows { not is_row_of_titles(row) })
     and are_entries_for(glossary.entries, header, rows)
 }
 
@@ -122,6 +134,9 @@ pub fn parse(text: Str) -> Glossary {
         and csv.table_of(reader.remaining(), header.separator) == whole[rows.size + 1..]
       invariant every at in 0..rows.size { is_row(rows[at], whole[at + 1]) }
       invariant if problems.is_empty() { are_entries_for(glossary.entries, header, rows) }
+      invariant if problems.is_empty() {
+        every row in rows { not is_row_of_titles(row) }
+      }
 
       spec rows += [reader.row]
       add_row(edit glossary, header, reader.row, reader.row_number) catch Refusal(refusal) {
@@ -195,6 +210,7 @@ fn why_no_header(text: Str) -> Refusal {
 fn add_row(edit glossary: Glossary, header: Header, cells: [Text], row: Int) {
   claim glossary.columns == old glossary.columns
   claim if fails Refusal(refusal) { not refusal.problems.is_empty() }
+  claim if is_row_of_titles(cells) { fails }
   claim if succeeds {
     if has_phrases(header, cells) {
       glossary.entries.last() is some(added)

@@ -80,3 +80,16 @@ test "a labelled cell follows the same rules as the others, and a message names 
     `4: every wording needs the same slots, but english has {n}, roman:macrons has none`,
   ]
 }
+
+test "a block may have one or two titles among its cells" {
+  rows = "english,roman,syllabics,notes\nenglish,roman,ᓇᑮ,roman\nsyllabics,english,roman:a,\n"
+  expect parse(rows).entries.size == 2
+}
+
+test "titles are refused even in columns of notes, and other rows are still reported" {
+  rows = "english,roman,syllabics,a,b,c\n,,,roman,english,syllabics\nstop"
+  expect complaints(rows) == [
+    "2: this row names the columns again. Only the first row may have titles.",
+    "3: this row has 1 cell, but the first row has 6",
+  ]
+}

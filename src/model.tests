@@ -505,6 +505,59 @@ test "every message that points into the glossary gives the spreadsheet's row" (
   }
 }
 
+// `names` is the main column that a cell would name if it were a title.
+table Title | text: Str                | names: Wording? {
+  syllabics | "syllabics"              | :syllabics
+  roman     | " Roman"                 | :roman
+  english   | "\u{feff}ENG\u{ad}LISH " | :english
+  labelled  | "roman:a"                | none
+  longer    | "english words"          | none
+  empty     | ""                       | none
+}
+
+// A row has each wording's own title, unless it's replaced, and any others before and after them.
+data TitledRow { before: List<Title>, replaced: (Three, Title)?, order: Six, after: Title? }
+
+test "just the rows that name all three main columns are refused as titles" (
+  sheet: Sheet,
+  drawn: List<TitledRow>,
+) {
+  separator = [",", ";", "\t"][sheet.separator]
+  var text = "notes,more,\"on two\nlines\",".replace(",", separator)
+    + csv_row(sheet, ["syllabics", "roman", "english"], "notes")
+  var expected = List<Int>()
+  for at, row in drawn {
+    var main = orders[row.order].map(place => Title.all[place])
+    if row.replaced is some((place, title)) { main[place] = title }
+    var cells = row.before + main
+    if row.after is some(title) { cells.push(title) }
+
+    text.add(cells.map(title => title.text).join(separator) + "\n")
+    if Wording.all.all(wording => cells.any(title => title.names == wording)) {
+      expected.push(at + 2)
+    }
+  }
+
+  _ = glossary_file.parse(text) catch refusal {
+    message = "this row names the columns again. Only the first row may have titles."
+    expect refusal.problems.filter(each => each.message == message).map(each => each.line)
+      == expected
+    return
+  }
+
+  expect expected == []
+}
+
+test "a glossary is never read with the titles of one that it was joined to" (sheets: [Sheet; 2]) {
+  text = sheets
+    .map(sheet => {
+      csv_row(sheet, as_pasted(sheet, ["syllabics", "roman", "english"]), "notes")
+        + csv_row(sheet, ["ᓇᑮ", "nakî", "stop"], "a")
+    })
+    .join("")
+  expect glossary_file.parse(text) fails refusal and refusal.problems[0].line == 3
+}
+
 table Damage   | last_cell: Str | message: Str {
   stray_quote  | `5" tall`      | "an unquoted cell contains a quote"
   after_quote  | `"a" b`        | "there's text after a cell's closing quote"
