@@ -31,7 +31,8 @@
     exactly the translation that I get without the option.
 14. Each added line shows the block above it just as I typed it.
 15. Invisible characters in my glossary's titles never change an answer.
-16. A spreadsheet's error value, of those in README.md, is never read or written as a block's phrase.
+16. A row of titles, or one of the error values in README.md, is never read or written as a block's
+    phrase.
 
 ## Other rules
 - The file formats are those in README.md. Every argument is in brackets or quotes, so a learner's
@@ -62,6 +63,8 @@
   or use a slot twice, since it couldn't be read back from a lesson.
 - A glossary's cells may be separated by commas, semicolons or tabs. Every row has as many cells as
   the first, and a row with no phrases is skipped.
+- A second row of titles is refused as that, whatever else is wrong with its cells or their number.
+  The rows below it are still checked against the first row. A labelled title names no main column.
 - Any block may go in any slot, and may have blocks indented below it. The program doesn't judge
   whether a lesson makes sense.
 - Spacing inside a phrase becomes the glossary's. Indentation, blank lines, trailing spaces, line

@@ -59,6 +59,12 @@ one of a spreadsheet's error values: `#N/A`, `#NAME?`, `#REF!`, `#VALUE!`, `#DIV
 `#SPILL!` or `#ERROR!`. **Anything else, such as `TODO` or `?`, is a phrase.** The check can't tell it
 from a translation, and it's written into lessons.
 
+Only the first row may have titles. If the cells of another name all three main columns, wherever they
+are and in any order, the glossary is malformed. So to join two glossaries, put their columns in the
+same order, and then delete the second's titles.
+
+    g.csv:3: this row names the columns again. Only the first row may have titles.
+
 Messages give the row that your spreadsheet shows, counting from 1 and including empty rows. Only
 text that isn't valid CSV, such as an unclosed quote, is reported by its line in the file, since
 that's mended in a text editor.
@@ -149,6 +155,7 @@ or a string. Remove the break, or translate without the option.
   the phrase, and how a slot's name was typed. A cell with only an error value counts as empty, and
   no block has one as its phrase.
 - **Titles.** Two that differ only in invisible characters name the same column, or are both for notes.
+  A glossary is refused if a row below the first names all three main columns.
 - **No guessing.** A phrase is only read or written if exactly one block has it, with its slots in
   just one order.
 - **Refusals,** without `--show-original`. Once its brackets, indentation and line breaks are

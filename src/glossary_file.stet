@@ -221,6 +221,11 @@ fn add_row(edit glossary: Glossary, header: Header, cells: [Text], row: Int) {
     }
   }
 
+  // Another glossary was joined on here, and its rows may have their wordings in another order.
+  if names_main_columns(cells) {
+    fail Refusal.at(row, "this row names the columns again. Only the first row may have titles.")
+  }
+
   // A stray or missing comma would put a phrase under the wrong wording.
   if cells.size != header.titles.size {
     found = cells.size.with_noun("cell", "cells")
@@ -246,6 +251,12 @@ fn add_row(edit glossary: Glossary, header: Header, cells: [Text], row: Int) {
     slots = entry.spellings.map(each => "{each.column} has {slot_list(each.phrase)}")
     fail Refusal.at(row, "every wording needs the same slots, but {slots.join(", ")}")
   }
+}
+
+fn names_main_columns(cells: [Text]) -> Bool {
+  claim result == is_row_of_titles(cells)
+
+  Wording.all.all(wording => cells.any(cell => Column.from_title(cell) == Column { wording }))
 }
 
 fn slot_list(phrase: Phrase) -> Text {
