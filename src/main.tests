@@ -49,6 +49,23 @@ test "a soft line break in a name or a string is kept" with scenarios {
   })
 }
 
+test "an unclosed name doesn't swallow the block after a soft line break" with scenarios {
+  with_tool(() => {
+    write_file("in", "start\n  set [x to (1)\u{b}  set [y] to (2)\n")
+    stderr = "in:2: this line has a soft line break (U+000B). Use an ordinary line break.\n"
+    expect run_command("{to_roman} in{each("", " --show-original")}")
+      == CommandResult { exit_code: 1, stderr }
+  })
+}
+
+test "a soft line break is kept unless a [ comes later in the same name" with scenarios {
+  with_tool(() => {
+    write_file("in", "set [my\u{b}score] to [b]\nset [a[1\u{2028}b] to \"x\u{b}[y]\"\n")
+    expect run_command("{to_roman} in")
+      == CommandResult { stdout: "[b] astâ [my\u{b}score]\n\"x\u{b}[y]\" astâ [a[1\u{2028}b]\n" }
+  })
+}
+
 test "a message doesn't pass a lesson's control characters to the terminal" with scenarios {
   with_tool(() => {
     stderr = "standard input:1: no english phrase matches \"\u{fffd}c\"\n"
