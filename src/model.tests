@@ -71,6 +71,7 @@ table Sample | text: Str {
   odd_name   | "[ ka\u{302}  // (\" ]"
   string     | `"a\" ] // \\"`
   broken     | "[\u{b}\u{c}\u{85}\u{2028}\u{2029}]"
+  unclosed   | "[a\u{2028}[b]"
   number     | "( 007.0)"
   blank      | "()"
 }
@@ -106,6 +107,13 @@ fn on_one_line(text: Str) -> Text { text.replace("\r", "").replace("\n", "") }
 
 fn has_soft_break(text: Str) -> Bool {
   text.chars.any(c => "\u{b}\u{c}\u{85}\u{2028}\u{2029}".chars.has(c))
+}
+
+// Whether a [ comes after a soft line break in this name.
+fn looks_unclosed(literal: Literal) -> Bool {
+  spelled = spell_literal(literal)
+  lines = unicode.split_where(spelled, c => has_soft_break("{c}"))
+  spelled.starts_with("[") and lines[1..].any(line => line.has('['))
 }
 
 fn spell_literal(literal: Literal) -> Text {
@@ -285,6 +293,13 @@ fn nodes_used(rows: [Row], node: Node) -> List<Node> {
   used
 }
 
+fn has_unclosed_name(rows: [Row], top: Node) -> Bool {
+  nodes_used(rows, top).any(node => {
+    slots = slot_count(rows[node.row % rows.size])
+    node.literals[min(node.inner.size, slots)..slots].any(looks_unclosed)
+  })
+}
+
 // With an `original`, each block is followed by a comment that has it as that writer spelled it.
 fn spell_lesson(
   model: Model,
@@ -365,7 +380,11 @@ fn try_lesson(
   for step in steps {
     line += if step.aside is none { 1 } else { 2 }
     if step.aside is some(aside) and has_soft_break(aside) { broken_lines.push(line - 1) }
-    if step.comment is some((_, rest)) and has_soft_break(rest) { broken_lines.push(line) }
+    if has_unclosed_name(model.rows, step.node)
+        or (step.comment is some((_, rest)) and has_soft_break(rest)) {
+      broken_lines.push(line)
+    }
+
     if is_blocked(model, from, to, step.node) { blocked_lines.push(line) }
     if has_soft_break(spell_node(model, :learner(from), step.node)) { unshown_lines.push(line) }
   }

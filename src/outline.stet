@@ -72,7 +72,7 @@ pub spec fn has_unbroken_block(line: Line) -> Bool {
   every byte in syntax.text_of(block.form) { byte is not '\r' | '\n' }
 }
 
-// Whether an editor may show this as several lines, other than by breaking a name or a string.
+// Whether an editor may show this as several lines, other than by breaking one name or string.
 spec fn has_soft_break(line: Line) -> Bool {
   blanks.has_soft_break(line.before)
     or (line.block is some(block) and syntax.has_soft_break(block.form))

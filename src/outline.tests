@@ -109,18 +109,23 @@ table Break           | text: Str  | code: Str {
 }
 
 // A part of a line, with # where a soft line break may go.
-table Spot     | text: Str      | keeps_break: Bool {
-  in_words     | "ᐃ#ᑘ"          | false
-  after_words  | "a #"          | false
-  in_number    | "(1#0)"        | false
-  by_number    | "( #-1)"       | false
-  in_blank     | "(#)"          | false
-  in_block     | "(a ((1) b#))" | false
-  inner_number | "(a (1#))"     | false
-  by_name      | "[a]#[b]"      | false
-  name         | "[a#]"         | true
-  string       | `"\" // #"`    | true
-  inner_name   | `(a ["#] b)`   | true
+table Spot       | text: Str      | keeps_break: Bool {
+  in_words       | "ᐃ#ᑘ"          | false
+  after_words    | "a #"          | false
+  in_number      | "(1#0)"        | false
+  by_number      | "( #-1)"       | false
+  in_blank       | "(#)"          | false
+  in_block       | "(a ((1) b#))" | false
+  inner_number   | "(a (1#))"     | false
+  by_name        | "[a]#[b]"      | false
+  name           | "[a#]"         | true
+  string         | `"\" // #"`    | true
+  inner_name     | `(a ["#] b)`   | true
+  unclosed       | "[a#b [c]"     | false
+  inner_unclosed | "(a [[#[] b)"  | false
+  after_bracket  | "[a[b#]"       | true
+  before_name    | "[a#][b]"      | true
+  before_bracket | `"#[a]"`       | true
 }
 
 type Small = Int where 0 <= it < 4
@@ -165,5 +170,38 @@ test "just the lines with a soft line break outside a name or a string are refus
     expect print(parse(text)) == text
   } else {
     expect parse(text) fails refusal and refusal == Refusal { problems }
+  }
+}
+
+test "the break that's named is the first that counts as outside a name" {
+  message = "this line has a soft line break (U+000C). Use an ordinary line break."
+  line = each("[\u{c}\u{b}[a]", "[\u{b}] [\u{c}[\u{b}]", "[\u{c}[] \u{b}", "\u{c}[\u{b}[]")
+  expect parse(line) fails refusal and refusal == Refusal.at(1, message)
+}
+
+// What may come between the start of a name and the next.
+table Between | text: Str {
+  words       | " ᐃᑘ "
+  number      | "(1)"
+  block       | "(a (2))"
+  string      | `"a"`
+  open        | "("
+  close       | ")"
+  comment     | "// a"
+}
+
+test "a name that wasn't closed is refused, however the line before the next one was broken" (
+  first: List<Between>,
+  breaks: List<(Break, Between)>,
+  last: Break,
+  is_nested: Bool,
+) {
+  unclosed = "set [a"
+    + first.map(part => part.text).join("")
+    + breaks.map(((soft, part)) => soft.text + part.text).join("")
+  (start, end) = if is_nested { ("f (", ")") } else { ("", "") }
+  for ending in ["\n", last.text] {
+    expect parse("{start}{unclosed}{ending}set [b] to (2){end}") fails refusal
+      and refusal.problems[0].line == 1
   }
 }

@@ -103,14 +103,21 @@ spec fn ends_in_escape(text: [u8]) -> Bool {
   text.last() == '\\' and not ends_in_escape(text[..text.size - 1])
 }
 
-// Whether the form, or one inside it, has a soft line break that isn't in a name or a string.
+// Whether the form, or one inside it, has a soft line break that counts as outside its names and
+// strings.
 pub spec fn has_soft_break(form: Form) -> Bool {
   (any words in form.words { blanks.has_soft_break(words) }) or any argument in form.arguments {
     match argument {
-      :literal(text) => text.get(0) is not some('[' | '"') and blanks.has_soft_break(text)
+      :literal(text) if text.get(0) == '[' => swallows_name(text)
+      :literal(text) => text.get(0) != '"' and blanks.has_soft_break(text)
       :nested(inner) => has_soft_break(inner)
     }
   }
+}
+
+// Whether another name seems to start inside this one, on what looks like a later line.
+spec fn swallows_name(name: [u8]) -> Bool {
+  any at in 0..name.size { name[at] == '[' and blanks.has_soft_break(name[..at]) }
 }
 
 // Reads the block that a line starts with. Also returns the rest, which is empty or a comment.
