@@ -33,6 +33,7 @@
 15. Invisible characters in my glossary's titles never change an answer.
 16. A row of titles, or one of the error values in README.md, is never read or written as a block's
     phrase.
+17. A name whose `]` I left out never runs over a soft line break to swallow another name.
 
 ## Other rules
 - The file formats are those in README.md. Every argument is in brackets or quotes, so a learner's
@@ -74,8 +75,9 @@
 - A number has at least one of the digits 0 to 9, and may have spaces around it in its parentheses.
   `(1 000)`, `(1e3)` and `(1/2)` aren't numbers, and are refused as unknown phrases.
 - A name ends at the first `]`. No argument runs over an LF or a CR.
-- A line that's refused for a soft line break names the first that's outside a name or a string.
-  The break doesn't count in that line's indentation, so the lines below aren't blamed for it.
+- A line that's refused for a soft line break names the first that counts as outside a name or a
+  string. The break doesn't count in that line's indentation, so the lines below aren't blamed for it.
+  If the line's brackets or indentation are wrong too, its message is about those.
 - A soft line break at either end of a glossary's phrase is dropped, like a space. Inside one it's
   a control character.
 - Blocks on one line nest at most 1,000 deep, so that deeper input is refused and doesn't overflow

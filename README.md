@@ -108,6 +108,10 @@ it could hide a block, so the lesson is refused until you replace it:
 
     lesson.txt:1: this line has a soft line break (U+000B). Use an ordinary line break.
 
+One in a name counts as outside it if a `[` comes later in that same name, since you've probably left
+out a `]`. **Other unclosed names and strings can still run over a soft line break,** as far as the
+next `]` or `"`. Whatever they take in is copied untranslated, with no warning.
+
 ## A bilingual handout
 With `--show-original`, `translate` adds a comment under each line that has a block:
 
@@ -146,7 +150,7 @@ or a string. Remove the break, or translate without the option.
   A number or a blank is never taken for a block.
 - **Nothing is skipped.** All that's copied from outside a line's block is a comment, spaces and
   invisible characters. A comment runs to the next LF or CR. A lesson that's translated has no soft
-  line break outside its names and strings.
+  line break outside its names and strings, and no name with a `[` after one.
 - **The teachers' wording.** A translated block is spelled exactly as one of its own row's cells. That's
   the one that was asked for if it has one reading, or else the wording's first that has.
 - **Reading the glossary.** Each row that has a phrase becomes one block. Each filled cell in a

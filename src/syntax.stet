@@ -249,13 +249,14 @@ pub fn is_number(text: Str) -> Bool {
   digits.bytes.all(byte => number_marks.has(byte)) and digits.bytes.any(byte => byte.is_digit())
 }
 
-// Leaves out names and strings, which may have any characters.
+// Leaves out those that a name or a string may have.
 pub fn Form.first_soft_break(self) -> Char? {
   claim (result is not none) == has_soft_break(self)
 
   for at, argument in @arguments {
     found = blanks.first_soft_break(@words[at]) else match argument {
-      :literal(text) if text.get(0) is some('[' | '"') => none
+      :literal(name) if name.get(0) == '[' => break_before_bracket(name)
+      :literal(string) if string.get(0) == '"' => none
       :literal(number) => blanks.first_soft_break(number)
       :nested(form) => form.first_soft_break()
     }
@@ -264,6 +265,14 @@ pub fn Form.first_soft_break(self) -> Char? {
   }
 
   blanks.first_soft_break(@words[@arguments.size])
+}
+
+// A soft line break with a [ after it may have ended a line whose name wasn't closed.
+fn break_before_bracket(name: Str) -> Char? {
+  claim (result is not none) == swallows_name(name)
+
+  last = try name.find_last('[')
+  blanks.first_soft_break(name[..last])
 }
 
 pub fn Form.print(self, edit output: Text) {
