@@ -66,6 +66,16 @@ test "a soft line break is kept unless a [ comes later in the same name" with sc
   })
 }
 
+test "a phrase that only lacks a syllabics hyphen is refused with a hint" with scenarios {
+  with_tool(() => {
+    write_file("g.csv", "english,roman,syllabics\nstop,kâ-nakît,ᑳ᐀ᓇᑮᐟ\n")
+    stderr = "standard input:1: no syllabics phrase matches \"ᑳᓇᑮᐟ\"."
+      + " Did you mean the syllabics phrase \"ᑳ᐀ᓇᑮᐟ\"?\n"
+    expect run_command("translate g.csv --from syllabics --to english", input: "ᑳᓇᑮᐟ\n")
+      == CommandResult { exit_code: 1, stderr }
+  })
+}
+
 test "a message doesn't pass a lesson's control characters to the terminal" with scenarios {
   with_tool(() => {
     stderr = "standard input:1: no english phrase matches \"\u{fffd}c\"\n"
