@@ -26,3 +26,27 @@ test "a hint draws on every spelling, and prefers a row's first" {
   expect hints.suggest(each(Wording.all), ["Halt"]) == `Did you mean the english phrase "halt"?`
   expect hints.suggest(:roman, ["naki"]) == `Did you mean the roman phrase "nakî"?`
 }
+
+// What may stand at a joint of a phrase.
+table Joint        | text: Str {
+  nothing          | ""
+  space            | " "
+  hyphen           | "-"
+  typeset_hyphen   | "\u{2010}"
+  syllabics_hyphen | "\u{1400}"
+}
+
+fn jointed(joints: [Joint; 4], slot: Str) -> Text {
+  "{joints[0].text}{slot}{joints[1].text}ᑳ{joints[2].text}nakît{joints[3].text}"
+}
+
+test "a hint is given whichever hyphens the teachers and the learner used" (
+  taught: [Joint; 4],
+  typed: [Joint; 4],
+  expected: Wording,
+) {
+  phrase = jointed(taught, `{n}`).trim()
+  hints = Hints.new(glossary_file.parse("english,roman,syllabics\n,,{phrase}"))
+  expect hints.suggest(expected, syntax.parse(jointed(typed, "(1)")).0.words)
+    == "Did you mean the syllabics phrase \"{phrase}\"?"
+}

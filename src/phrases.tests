@@ -46,6 +46,10 @@ test "vowel length, case, word breaks and the places of slots do change the key"
   expect key(other) != key(`nîpiy {a}`)
 }
 
+test "the syllabics hyphen is a character of its own" {
+  expect key("ᑳ᐀ᓇᑮᐟ") != key(each("ᑳ-ᓇᑮᐟ", "ᑳᓇᑮᐟ", "ᑳ ᓇᑮᐟ"))
+}
+
 test "spellings that only the teachers could call the same have different keys" {
   (a, b) = each(("ᐘ", "ᐊᐧ"), ("ᐗ", "ᐧᐊ"), ("ê-nipât", "ênipât"), ("ê-nipât", "ê nipât"))
   expect key(a) != key(b)
