@@ -89,6 +89,7 @@
 - An unknown phrase gets a hint if it matches one apart from accents, case, spaces and hyphens, or in
   another wording. The hint is the first such spelling in the first row that has one. Failing that,
   a phrase with a digit is told how to write a number. A hint is never applied.
+- Hints treat the syllabics hyphen `᐀` (U+1400) as `-`. For translating and checking, the two differ.
 - With `--show-original`, a block's line and its added line both end as the original did. If that
   had no ending, the added line has none, and the break between them is the ending of the line
   before, even a blank one, or LF if there's no line before.

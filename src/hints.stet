@@ -5,6 +5,8 @@ import ./columns { Wording }
 import ./glossary { Glossary, Spelling }
 import ./phrases { Key }
 
+const syllabics_hyphen = "\u{1400}"
+
 // The first phrase that has each rough spelling.
 pub type Hints { phrases: Map<(Wording, Text), Text> }
 
@@ -38,5 +40,6 @@ pub fn Hints.suggest(self, expected: Wording, words: [Text]) -> Text? {
 
 // Leaves out case, accents, spaces and hyphens.
 fn rough_spelling(key: Key) -> Text {
-  text_search.fold(key.join(`{}`)).replace(" ", "").replace("-", "")
+  text = key.join(`{}`).replace(syllabics_hyphen, "-")
+  text_search.fold(text).replace(" ", "").replace("-", "")
 }
