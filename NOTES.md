@@ -1,11 +1,6 @@
 # Notes
 
 ## Open questions about the spec
-- Should `--show-original` accept a lesson that has a soft line break in a name or a string? Copied
-  exactly, the break would land in a comment, where it's refused, so the handout couldn't be
-  translated back (rules 1 and 10). Changing it would break rule 14. So for now such a lesson is
-  refused, with this option only. To accept it, one of those rules, or the one about soft line breaks
-  in comments, needs an exception.
 - Should a mark that changes the direction of text, such as U+200E, be ignored in a title (rule 15)?
   Titles ignore just what phrases do, and a phrase that has such a mark is refused. So for now a
   wording that has one counts as misspelled, and a labelled column is then taken for notes.
@@ -87,13 +82,15 @@
 - A refused line names the first three blocks that share its phrase, and counts the rest. The check
   names them all.
 - An unknown phrase gets a hint if it matches one apart from accents, case, spaces and hyphens, or in
-  another wording. The hint is the first such spelling in the first row that has one. Failing that,
-  a phrase with a digit is told how to write a number. A hint is never applied.
+  another wording. The `--from` wording is tried first, and then the others, in the order syllabics,
+  roman, english. Within a wording, the hint is the first such spelling in the first row that has one.
+  Failing that, a phrase with a digit is told how to write a number. A hint is never applied.
 - Hints treat the syllabics hyphen `᐀` (U+1400) as `-`. For translating and checking, the two differ.
 - With `--show-original`, a block's line and its added line both end as the original did. If that
   had no ending, the added line has none, and the break between them is the ending of the line
   before, even a blank one, or LF if there's no line before.
 - An added line doesn't repeat the invisible characters before its block. Those inside the block or
   at its end are part of what was typed, and are shown.
-- With `--show-original`, a soft line break in a name or a string is only reported once nothing else
-  stops the lesson. Each line that has one gets a message, which names its first.
+- `--show-original` refuses a soft line break that a name or a string could otherwise keep, since in a
+  comment it would stop the handout from being translated back. That's only reported once nothing
+  else stops the lesson. Each line that has one gets a message, which names its first.

@@ -27,6 +27,13 @@ test "a hint draws on every spelling, and prefers a row's first" {
   expect hints.suggest(:roman, ["naki"]) == `Did you mean the roman phrase "nakî"?`
 }
 
+test "a hint tries the lesson's own wording first, even in a later row" {
+  hints = Hints.new(glossary_file.parse("english,roman,syllabics\nmina,a,b\nc,mîna,d"))
+  expect hints.suggest(:english, ["Mina"]) == `Did you mean the english phrase "mina"?`
+  expect hints.suggest(each(:roman, :syllabics), ["mina"])
+    == `Did you mean the roman phrase "mîna"?`
+}
+
 // What may stand at a joint of a phrase.
 table Joint        | text: Str {
   nothing          | ""
