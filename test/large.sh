@@ -42,6 +42,36 @@ test "$(wc -l < gaps)" -eq 10001
 test "$(grep 'no syllabics phrase' gaps | cut -d : -f 2)" = "$(seq 2 10001)"
 test "$(grep 'could mean' gaps | grep -o 'row [0-9]*' | cut -d ' ' -f 2)" = "$(seq 2 10001)"
 
+# Titles are found however far down they are, and error values in any number of rows.
+cat glossary.csv gaps.csv > joined.csv
+code=0
+"$PROGRAM" check joined.csv 2> errors || code=$?
+test "$code" = 2
+test "$(cat errors)" = 'joined.csv:10002: this row names the columns again. Only the first row may have titles.'
+
+sed 's|,$|,#N/A|' gaps.csv > errors.csv
+code=0
+"$PROGRAM" check errors.csv > errors || code=$?
+test "$code" = 1
+sed 's|^errors|gaps|' errors | cmp gaps -
+
+# A name may have a million [ and then a million soft line breaks, but not the other way round.
+long_name() {
+  awk -v first="$1" -v second="$2" 'BEGIN {
+    printf "do1 ["
+    for (i = 0; i < 2000000; i++) printf "%s", i < 1000000 ? first : second
+    print "] to ()"
+  }'
+}
+
+long_name '[' '\013' > closed
+"$PROGRAM" translate glossary.csv closed --from english --to english | cmp closed -
+long_name '\013' '[' > unclosed
+code=0
+"$PROGRAM" translate glossary.csv unclosed --from english --to roman 2> errors || code=$?
+test "$code" = 1
+grep -q 'unclosed:1: this line has a soft line break' errors
+
 # A number has no limit.
 awk 'BEGIN { printf "do1 (-1"; for (i = 0; i < 1000000; i++) printf ",000"; print ".25) to ()" }' > number
 there_and_back number
