@@ -150,7 +150,7 @@ or a string. Remove the break, or translate without the option.
   A number or a blank is never taken for a block.
 - **Nothing is skipped.** All that's copied from outside a line's block is a comment, spaces and
   invisible characters. A comment runs to the next LF or CR. A lesson that's translated has no soft
-  line break outside its names and strings, and no name with a `[` after one.
+  line break outside its names and strings, and none that has a `[` after it in the same name.
 - **The teachers' wording.** A translated block is spelled exactly as one of its own row's cells. That's
   the one that was asked for if it has one reading, or else the wording's first that has.
 - **Reading the glossary.** Each row that has a phrase becomes one block. Each filled cell in a
@@ -182,8 +182,8 @@ crashes unless that gives the very lines that were meant. The proofs about a who
 this check. That it never fails is only tested, with phrases of generated characters.
 
 **Only tested,** since the proofs stop here:
-- Which spellings count as the same phrase, slot name or label, and how a title's invisible
-  characters are left out. The proofs take the program's word for it, and for the list of error values.
+- Which spellings count as the same phrase, slot name or label, which cells are error values, and
+  what's left of a title without its invisible characters. The proofs take the program's word for it.
 - How indentation nests blocks, and just which brackets, indentation and glossaries are refused as
   malformed. Likewise which lines are listed for a soft line break, and which break is named.
 - That `--show-original` leaves a refused lesson's messages as they are, and which characters an
@@ -194,11 +194,14 @@ this check. That it never fails is only tested, with phrases of generated charac
   reading the command line, which file is opened, and the exit codes.
 
 Generated glossaries and lessons are compared with a separate model. They vary in separators, column
-order, labelled columns, quoting, the words of each phrase, which spelling a learner types, and the
-characters of names, strings and comments. Nesting has a model of its own, and spelling and layout
-are tried on each character up to U+FFFF. Invisible characters are tried at each place in sample
-cells and a lesson, and soft line breaks in each part of a line. Row numbers are tried on generated
-sheets with empty rows and cells of several lines. A script takes 100,000 lines there and back with
-a glossary of 10,000 blocks, and does the same for a number of three million digits. It also
-respells a lesson with 20,000 labelled columns. Handouts are compared with the model too, and are
-tried with generated indentation and line endings, and on the script's 100,000 lines.
+order, labelled columns, quoting, invisible characters in titles, error values, the words of each
+phrase, which spelling a learner types, and the characters of names, strings and comments. Nesting has
+a model of its own, and spelling, titles and layout are tried on each character up to U+FFFF.
+Invisible characters are tried at each place in sample titles, cells and a lesson, and soft line
+breaks in each part of a line. Row numbers are tried on generated sheets with empty rows and cells of
+several lines. Rows of titles, joined sheets, unclosed names and the hyphens in hints are generated too.
+
+A script takes 100,000 lines there and back with a glossary of 10,000 blocks, and does the same for a
+number of three million digits. It also respells a lesson with 20,000 labelled columns. Handouts are
+compared with the model too, and are tried with generated indentation and line endings, and on the
+script's 100,000 lines.
