@@ -43,6 +43,32 @@ the lines that stop it are listed. The program never changes a file.
 | 3 | The output couldn't be written. |
 | 141 | The output's reader stopped early, as `head` does. |
 
+## What to watch for
+When you make a glossary:
+- **Leave a cell empty until it has a translation.** A mark such as `TODO` or `?` is taken for a
+  phrase. The check can't tell it from a translation, and it's written into lessons.
+- **Don't title a column of notes with a wording and a colon,** such as `roman: notes`. That makes it
+  a column of spellings, so your notes could be written into lessons.
+- **Spell the wording in each title correctly.** A column titled `romn:plain` is taken for notes, with
+  no warning. The check then misses its phrases, and one that it shares with another row is read as
+  that row's. To be sure that a column is recognized, name it in `--to`, which refuses one that isn't.
+- **Retype a title that looks right but isn't recognized.** Pasted text may have a direction mark,
+  such as U+200E. The program doesn't ignore those as invisible, so a wording that has one counts as
+  misspelled.
+- **The check can't see letters that only look alike,** such as `ᕽ` and `ᕁ`. It takes them for
+  different letters, so a learner's keyboard may decide which block is read.
+- **The check can't see damage that leaves valid CSV.** If a file is cut off in its last cell, for
+  example, what's left of that cell is taken for the phrase.
+
+When you write a lesson:
+- **Put strings in straight quotes,** as in `"tânisi"`. A word processor's curly ones, as in
+  `“tânisi”`, are taken for part of the phrase.
+- **Close every name and string.** One that's left open can run over a soft line break, such as
+  Shift+Enter makes, as far as the next `]` or `"`. Unless the lesson is refused for that (see
+  "A lesson"), whatever it takes in is copied untranslated, with no warning.
+- **End a lesson with a line break if its handout will be joined to another.** Otherwise the next
+  handout's first line becomes part of a comment, and isn't translated again.
+
 ## The glossary
 It's a spreadsheet saved as "CSV UTF-8", with a row for each block. The first row names the columns
 `syllabics`, `roman` and `english`, in any order. Other columns hold more spellings, or your own notes.
@@ -52,12 +78,11 @@ Invisible characters, which may come with pasted text, don't count in a title or
     say {message} {count} times,{count}-wâw {message} itwê,{count}ᐚᐤ {message} ᐃᑘ
 
 A slot is a name in braces. A block has the same slots in every spelling, in any order, and a slot
-may touch a word. Leave a cell empty until it has a translation.
+may touch a word. An empty cell is a missing translation.
 
 A cell also counts as empty if, apart from invisible characters and the spaces around it, it's exactly
 one of a spreadsheet's error values: `#N/A`, `#NAME?`, `#REF!`, `#VALUE!`, `#DIV/0!`, `#NUM!`, `#NULL!`,
-`#SPILL!` or `#ERROR!`. **Anything else, such as `TODO` or `?`, is a phrase.** The check can't tell it
-from a translation, and it's written into lessons.
+`#SPILL!` or `#ERROR!`.
 
 Only the first row may have titles. If the cells of another name all three main columns, wherever they
 are and in any order, the glossary is malformed. So to join two glossaries, put their columns in the
@@ -109,8 +134,7 @@ it could hide a block, so the lesson is refused until you replace it:
     lesson.txt:1: this line has a soft line break (U+000B). Use an ordinary line break.
 
 One in a name counts as outside it if a `[` comes later in that same name, since you've probably left
-out a `]`. **Other unclosed names and strings can still run over a soft line break,** as far as the
-next `]` or `"`. Whatever they take in is copied untranslated, with no warning.
+out a `]`.
 
 ## A bilingual handout
 With `--show-original`, `translate` adds a comment under each line that has a block:
@@ -171,11 +195,6 @@ or a string. Remove the break, or translate without the option.
 - **The commands.** `translate` prints the translation that was asked for and nothing else on standard
   output, and no part of it if the lesson is refused. It only succeeds if the glossary has the labels
   that were named. `check` looks at the glossary that was read, and only passes if it found nothing.
-
-These rules only cover the columns whose titles are recognized. If the wording in a labelled title
-is misspelled, that column is taken for notes without warning. The check then misses its phrases, and
-one that it shares with another row is read as that row's. To be sure that a column is recognized,
-name it in `--to`, which refuses one that isn't.
 
 **Checked on every run:** the translation's text is parsed again before it's printed, and the program
 crashes unless that gives the very lines that were meant. The proofs about a whole lesson rely on
