@@ -467,3 +467,90 @@ test "a reader that goes away ends the tool with 141" with scenarios {
     expect process.wait_for_exit(1m) == 141
   })
 }
+
+test "a spreadsheet's export translates a lesson, whatever spaces its learner typed"
+    with scenarios {
+  with_tool(() => {
+    rows = [
+      "\u{feff}Syllabics;notes;English;Roman",
+      ";Looks;;",
+      `{count}ᐚᐤ {message} ᐃᑘ;"placeholder; not reviewed";say {message}, {count} times;`
+        + `{count}-wâw {message} itwê`,
+      "",
+      `{b} ᐅᐦᒋ {a};;{a} / {b};{b} ohci {a}`,
+    ]
+    write_file("g.csv", rows.join("\r\n") + "\r\n")
+    input = "((2) ᐅᐦᒋ [ᐚᐳᐢ  ᐅᐦᒋ])ᐚᐤ\u{202f}\"ᐃᑘ // ᐃᑘ\"ᐃᑘ// ᐃᑘ\n"
+    expect run_command("translate g.csv --from syllabics --to english", input: input.bytes)
+      == CommandResult { stdout: "say \"ᐃᑘ // ᐃᑘ\", ([ᐚᐳᐢ  ᐅᐦᒋ] / (2)) times// ᐃᑘ\n" }
+  })
+}
+
+test "accents tell phrases apart, however they're encoded" with scenarios {
+  with_tool(() => {
+    write_file("g.csv", "english\troman\tsyllabics\none\twâ\tᐘ\ntwo\twā\tᐊᐧ\nthree\twa\tᐗ\n")
+    input = "wa\u{304}\n\twa\u{302} // wa\u{302}\nw\u{ad}a\n"
+    expect run_command("translate g.csv --from roman --to syllabics", input: input.bytes)
+      == CommandResult { stdout: "ᐊᐧ\n\tᐘ // wa\u{302}\nᐗ\n" }
+  })
+}
+
+test "indentation and brackets are reported before any unknown phrase" with scenarios {
+  with_tool(() => {
+    stderr = "standard input:3: the indentation doesn't line up with any block above\n"
+      + "standard input:4: a [ has no ]\n"
+    expect run_command(to_roman, input: "hop\n  move (1) steps\n\tmove (2) steps\nmove [x steps\n")
+      == CommandResult { exit_code: 1, stderr }
+  })
+}
+
+test "a phrase that many rows share is refused with the first three" with scenarios {
+  with_tool(() => {
+    write_file(
+      "g.csv",
+      "english,roman,syllabics\na,TODO,ᐊ\nb,TODO,ᐱ\nc,TODO,ᒋ\nd,TODO,ᑎ\ne,TODO,ᐃ\n",
+    )
+    stderr = `standard input:1: the roman phrase "TODO" could mean glossary row 2 ("a", "ᐊ")`
+      + ` or row 3 ("b", "ᐱ") or row 4 ("c", "ᒋ") or 2 more, which the check command lists`
+      + "\n"
+    expect run_command(to_roman, input: "e\n") == CommandResult { exit_code: 1, stderr }
+  })
+}
+
+test "a hint from another wording tries roman before english" with scenarios {
+  with_tool(() => {
+    write_file("g.csv", "english,roman,syllabics\nmina,a,ᐊ\nand,mîna,ᒦᓇ\n")
+    stderr = "standard input:1: no syllabics phrase matches \"mina\"."
+      + " Did you mean the roman phrase \"mîna\"?\n"
+    expect run_command("translate g.csv --from syllabics --to english", input: "mina\n")
+      == CommandResult { exit_code: 1, stderr }
+  })
+}
+
+test "a stray comma is refused, and so are slashes that only look adjacent" with scenarios {
+  with_tool(() => {
+    rows = "wait, then go,pêho,ᐯᐦᐅ\nstop,nakî,ᓇᑮ\na /\u{200b}/ b,êkwa,ᐁᑿ\n"
+    write_file("g.csv", "english,roman,syllabics\n" + rows)
+    stderr = "g.csv:2: this row has 4 cells, but the first row has 3\n"
+      + "g.csv:4: the english phrase can't be used:"
+      + " it has // or ends with /, which could start a comment\n"
+    expect run_command("check g.csv") == CommandResult { exit_code: 2, stderr }
+  })
+}
+
+test "a damaged first row is read with its own separator, to say what's wrong" with scenarios {
+  with_tool(() => {
+    write_file("g.csv", "\nenglish;roman;syllabics;\"notes\" to keep\nstop;nakî;ᓇᑮ;\n")
+    stderr = "g.csv:2: there's text after a cell's closing quote\n"
+    expect run_command("check g.csv") == CommandResult { exit_code: 2, stderr }
+  })
+}
+
+test "a title's wording that has a direction mark counts as misspelled" with scenarios {
+  with_tool(() => {
+    write_file("g.csv", "english,roman,syllabics,roman\u{200e}:plain\nstop,nakî,ᓇᑮ,naki\n")
+    stderr = "lessons: the glossary has no column \"roman:plain\". It has no roman labels.\n"
+    expect run_command("{to_roman}:plain", input: "stop\n")
+      == CommandResult { exit_code: 2, stderr }
+  })
+}
