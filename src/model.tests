@@ -7,6 +7,11 @@ import ./glossary
 import ./glossary_file
 import ./handout
 import ./outline
+import ./testing/answers { as_seen, rows_named, seen_with_cell }
+import ./testing/characters { disguises }
+import ./testing/sheets {
+  ErrorValue, Four, Labelled, Sheet, Six, Three, as_pasted, csv_row, orders,
+}
 import ./translation
 
 // `looks` is what a reader sees. An `own` word has the block's number added, so it's never shared.
@@ -21,12 +26,6 @@ table Word   | spelled: Str         | looks: Str {
   separators | "a,  b;"             | "a, b;"
 }
 
-type Three = Int where 0 <= it < 3
-type Four = Int where 0 <= it < 4
-type Six = Int where 0 <= it < 6
-
-const orders = [[0, 1, 2], [0, 2, 1], [1, 0, 2], [1, 2, 0], [2, 0, 1], [2, 1, 0]]
-
 // Each of a phrase's words stands after `at` of its slots, or else after the last.
 data PlacedWord { word: Word, at: Four }
 type PlacedWords = List<PlacedWord> where 1 <= it.size <= 4
@@ -35,36 +34,8 @@ type LabelledCell = empty | own(Cell) | like_main(order: Six, is_spaced: Bool)
 data Row { unused_slots: Six, cells: [Cell; 3], left_empty: Wording?, labelled: [LabelledCell; 4] }
 type Rows = List<Row> where 1 <= it.size <= 5
 
-// Labelled columns go from left to right, with `skipped` other columns before each.
-data Labelled { wording: Wording, skipped: Three }
 type LabelledColumns = List<Labelled> where it.size <= 4
 data Model { rows: Rows, labelled: LabelledColumns }
-
-// An invisible character that came with a title. Each number is taken modulo what it picks from.
-data Pasted { title: u8, place: u8, character: u8 }
-
-table ErrorValue | text: Str {
-  not_available  | "#N/A"
-  name           | "#NAME?"
-  reference      | "#REF!"
-  value          | "#VALUE!"
-  division       | "#DIV/0!"
-  number         | "#NUM!"
-  null           | "#NULL!"
-  spill          | "#SPILL!"
-  error          | "#ERROR!"
-}
-
-// How the spreadsheet was arranged and saved. Each note takes two lines.
-data Sheet {
-  separator: Three,
-  order: Six,
-  notes_at: Four?,
-  quotes_all: Bool,
-  is_from_windows: Bool,
-  pasted: List<Pasted>,
-  in_gaps: [ErrorValue?; 3],  // What each wording's cells have where there's no phrase.
-}
 
 table Sample | text: Str {
   name       | "[kâ ᐅ]"
@@ -201,36 +172,6 @@ fn readings(model: Model, id: Int, wording: Wording, cell: Cell) -> List<(Int, L
 
 fn looks(model: Model, id: Int, cell: Cell) -> List<Text> {
   gaps(model.rows, id, cell, word => "{word.looks}")
-}
-
-// `phrases` are in the order of `Wording.all`, and then of `labelled`.
-fn csv_row(sheet: Sheet, phrases: [Text], note: Str, labelled: [Labelled] = []) -> Text {
-  separator = [",", ";", "\t"][sheet.separator]
-  var cells = orders[sheet.order].map(column => phrases[column]), next = 0
-  if sheet.notes_at is some(at) { cells.insert(at, note) }
-  for at, column in labelled {
-    next = min(next + column.skipped, cells.size)
-    cells.insert(next, phrases[3 + at])
-    next += 1
-  }
-
-  quoted = cells.map(cell => {
-    needs_quotes = cell.contains(separator) or cell.has('"') or cell.has('\n')
-    if sheet.quotes_all or needs_quotes { "\"{cell.replace(`"`, `""`)}\"" } else { cell }
-  })
-
-  quoted.join(separator) + if sheet.is_from_windows { "\r\n" } else { "\n" }
-}
-
-fn as_pasted(sheet: Sheet, titles: [Text]) -> List<Text> {
-  var pasted = titles.map(title => title.char_list())
-  choices = invisibles.char_list()
-  for each in sheet.pasted {
-    edit title = pasted[each.title % titles.size]
-    title.insert(each.place % (title.size + 1), choices[each.character % choices.size])
-  }
-
-  pasted.map(title => title.map(c => "{c}").join(""))
 }
 
 fn glossary_of(model: Model, sheet: Sheet) -> glossary.Glossary {
@@ -471,14 +412,6 @@ table Filler | text: Str {
   soft       | "\u{b}\u{2028}"
 }
 
-// The numbers that follow the word "row".
-fn rows_named(message: Str) -> List<Int> {
-  words = message.words().list()
-  List
-    .filled_by(words.size - 1, at => if words[at] == "row" { words[at + 1].to_int() } else { none })
-    .filter_map(number => number)
-}
-
 test "every message that points into the glossary gives the spreadsheet's row" (
   sheet: Sheet,
   blank_lines: Three,
@@ -631,47 +564,6 @@ test "any phrase that the glossary accepts can be read back" (left: List<Scrap>,
 
 test "so can one that has any characters at all" (before: Text, after: Text) {
   try_phrases(before.replace(`"`, `""`), after.replace(`"`, `""`))
-}
-
-const invisibles = "\u{ad}\u{34f}\u{200b}\u{200c}\u{200d}\u{2060}\u{fe0f}\u{feff}\u{e0001}"
-
-// Each way to put one invisible character into the text.
-fn disguises(text: Str) -> List<Text> {
-  var found = List<Text>()
-  for at in 0..=text.size {
-    start = text.slice(0, at) else continue
-    for c in invisibles.chars { found.push("{start}{c}{text[at..]}") }
-  }
-
-  found
-}
-
-fn as_seen(text: Str) -> List<Text> {
-  shown = unicode.split_where(text, c => invisibles.chars.has(c)).join("")
-  shown.lines().map(line => "{line.trim_end()}")
-}
-
-// Another block has `rival` in the Roman spelling, and the English has the same slots.
-fn seen_with_cell(cell: Str, rival: Str) -> List<Text> {
-  (slot, argument) = if rival.contains(`{x}`) { (`{x}`, "(1)") } else { ("", "") }
-  table_text = "english,roman,syllabics\nf{slot},{cell},{cell}\ng{slot},{rival},ᐅ{slot}"
-  glossary = glossary_file.parse(table_text) catch refusal {
-    return refusal.problems.map(problem => "{problem.line}: {problem.message}")
-  }
-
-  gaps = audit.problems(glossary).map(gap => "{gap.line}: {gap.message.cut('"').0}")
-  lesson = "g{argument}\nf{argument}"
-  there = translation.translate(
-    glossary,
-    :english,
-    Column { wording: :syllabics },
-    lesson,
-  ) catch _ {
-    return gaps
-  }
-
-  expect translation.translate(glossary, :syllabics, Column { wording: :english }, there) == lesson
-  gaps + as_seen(there)
 }
 
 test "a cell is accepted, checked and written as it looks" {
