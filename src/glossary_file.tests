@@ -1,3 +1,8 @@
+import ./audit
+import ./testing/answers { rows_named }
+import ./testing/sheets { Six, Three, as_pasted, csv_row, orders }
+import ./translation
+
 const sample: Str = embed "../examples/glossary.csv"
 const titles = "syllabics,roman,english\n"
 
@@ -92,4 +97,146 @@ test "titles are refused even in columns of notes, and other rows are still repo
     "2: this row names the columns again. Only the first row may have titles.",
     "3: this row has 1 cell, but the first row has 6",
   ]
+}
+
+type RowKind = empty_line | no_phrases | complete | faulty
+
+table Fault   | roman: Str {
+  missing     | ""
+  shared      | "TODO"
+  bad_phrase  | "a ("
+  other_slots | `a {x}`
+  extra_cell  | "a"
+}
+
+// Line breaks that go in a row's note, and after its English phrase.
+table Filler | text: Str {
+  nothing    | ""
+  lf         | "\n"
+  crlf       | "\r\n"
+  empty_line | "\n\n"
+  cr         | "\r\r\n"
+  soft       | "\u{b}\u{2028}"
+}
+
+test "every message that points into the glossary gives the spreadsheet's row" (
+  sheet: sheets.Sheet,
+  blank_lines: Three,
+  drawn: List<(RowKind, Filler)>,
+  fault: Fault,
+) {
+  var text = if sheet.is_from_windows { "\u{feff}" } else { "" }, faulty = List<Int>()
+  ending = if sheet.is_from_windows { "\r\n" } else { "\n" }
+  text.add(ending.repeat(blank_lines) + csv_row(sheet, ["syllabics", "roman", "english"], "a\nb"))
+  for at, (kind, filler) in drawn + [(:faulty, :lf), (:faulty, :nothing)] {
+    row = blank_lines + 2 + at
+    (english, note) = ("do{row}{filler.text}", "\"{filler.text},;{filler.text}")
+    if kind is :faulty { faulty.push(row) }
+    if kind is :faulty and fault is :extra_cell { text.add([",", ";", "\t"][sheet.separator]) }
+    text.add(match kind {
+      :empty_line => ending
+      :no_phrases => csv_row(sheet, ["", "", filler.text], note)
+      :complete => csv_row(sheet, ["ᐅ{row}", "a{row}", english], note)
+      :faulty => csv_row(sheet, ["ᐅ{row}", fault.roman, english], note)
+    })
+  }
+
+  if fault is not :missing | :shared {
+    expect parse(text) fails refusal and refusal.problems.map(problem => problem.line) == faulty
+    return
+  }
+
+  glossary = parse(text)
+  groups: List<List<Int>> = if fault is :shared { [faulty] } else { faulty.map(row => [row]) }
+  expect audit.problems(glossary).map(gap => (gap.line, rows_named(gap.message)))
+    == groups.map(rows => (rows[0], rows))
+
+  for rows in groups {
+    expect translation.translate(
+      glossary,
+      :english,
+      Column { wording: :roman },
+      "do{rows[0]}",
+    ) fails refusal
+      and refusal.problems is [problem]
+      and rows_named(problem.message) == rows.first_items(3)
+  }
+}
+
+// `names` is the main column that a cell would name if it were a title.
+table Title | text: Str                | names: Wording? {
+  syllabics | "syllabics"              | :syllabics
+  roman     | " Roman"                 | :roman
+  english   | "\u{feff}ENG\u{ad}LISH " | :english
+  labelled  | "roman:a"                | none
+  longer    | "english words"          | none
+  empty     | ""                       | none
+}
+
+// A row has each wording's own title, unless it's replaced, and any others before and after them.
+data TitledRow { before: List<Title>, replaced: (Three, Title)?, order: Six, after: Title? }
+
+test "just the rows that name all three main columns are refused as titles" (
+  sheet: sheets.Sheet,
+  drawn: List<TitledRow>,
+) {
+  separator = [",", ";", "\t"][sheet.separator]
+  var text = "notes,more,\"on two\nlines\",".replace(",", separator)
+    + csv_row(sheet, ["syllabics", "roman", "english"], "notes")
+  var expected = List<Int>()
+  for at, row in drawn {
+    var main = orders[row.order].map(place => Title.all[place])
+    if row.replaced is some((place, title)) { main[place] = title }
+    var cells = row.before + main
+    if row.after is some(title) { cells.push(title) }
+
+    text.add(cells.map(title => title.text).join(separator) + "\n")
+    if Wording.all.all(wording => cells.any(title => title.names == wording)) {
+      expected.push(at + 2)
+    }
+  }
+
+  _ = parse(text) catch refusal {
+    message = "this row names the columns again. Only the first row may have titles."
+    expect refusal.problems.filter(each => each.message == message).map(each => each.line)
+      == expected
+    return
+  }
+
+  expect expected == []
+}
+
+test "a glossary is never read with the titles of one that it was joined to" (
+  joined: [sheets.Sheet; 2],
+) {
+  text = joined
+    .map(sheet => {
+      csv_row(sheet, as_pasted(sheet, ["syllabics", "roman", "english"]), "notes")
+        + csv_row(sheet, ["ᓇᑮ", "nakî", "stop"], "a")
+    })
+    .join("")
+  expect parse(text) fails refusal and refusal.problems[0].line == 3
+}
+
+table Damage   | last_cell: Str | message: Str {
+  stray_quote  | `5" tall`      | "an unquoted cell contains a quote"
+  after_quote  | `"a" b`        | "there's text after a cell's closing quote"
+  lone_cr      | "a\rb"         | "a CR isn't followed by an LF"
+  second_title | "roman"        | "the first row has to name the columns"
+}
+
+test "a first row is refused for what's wrong with it, at its own line" (
+  sheet: sheets.Sheet,
+  damage: Damage,
+  blank_lines: Three,
+  rows_below: Three,
+) {
+  separator = [",", ";", "\t"][sheet.separator]
+  mark = if sheet.is_from_windows { "\u{feff}" } else { "" }
+  row = csv_row(sheet, ["syllabics", "roman", "english"], "notes").trim_end() + separator
+  text = mark + "\n".repeat(blank_lines) + row + damage.last_cell + "\n{row}".repeat(rows_below)
+  expect parse(text) fails refusal
+    and refusal.problems is [problem]
+    and problem.line == blank_lines + 1
+    and problem.message.starts_with(damage.message)
 }

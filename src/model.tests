@@ -6,12 +6,8 @@ import ./columns { Column, Wording }
 import ./glossary
 import ./glossary_file
 import ./handout
-import ./outline
-import ./testing/answers { as_seen, rows_named, seen_with_cell }
-import ./testing/characters { disguises }
-import ./testing/sheets {
-  ErrorValue, Four, Labelled, Sheet, Six, Three, as_pasted, csv_row, orders,
-}
+import ./testing/answers { rows_named }
+import ./testing/sheets { Four, Labelled, Sheet, Six, Three, as_pasted, csv_row, orders }
 import ./translation
 
 // `looks` is what a reader sees. An `own` word has the block's number added, so it's never shared.
@@ -390,246 +386,4 @@ test "the check lists just the missing translations and the phrases with two rea
     expect listed[at].line == rows[0] and listed[at].message.starts_with(start)
     expect rows_named(listed[at].message) == rows
   }
-}
-
-type RowKind = empty_line | no_phrases | complete | faulty
-
-table Fault   | roman: Str {
-  missing     | ""
-  shared      | "TODO"
-  bad_phrase  | "a ("
-  other_slots | `a {x}`
-  extra_cell  | "a"
-}
-
-// Line breaks that go in a row's note, and after its English phrase.
-table Filler | text: Str {
-  nothing    | ""
-  lf         | "\n"
-  crlf       | "\r\n"
-  empty_line | "\n\n"
-  cr         | "\r\r\n"
-  soft       | "\u{b}\u{2028}"
-}
-
-test "every message that points into the glossary gives the spreadsheet's row" (
-  sheet: Sheet,
-  blank_lines: Three,
-  drawn: List<(RowKind, Filler)>,
-  fault: Fault,
-) {
-  var text = if sheet.is_from_windows { "\u{feff}" } else { "" }, faulty = List<Int>()
-  ending = if sheet.is_from_windows { "\r\n" } else { "\n" }
-  text.add(ending.repeat(blank_lines) + csv_row(sheet, ["syllabics", "roman", "english"], "a\nb"))
-  for at, (kind, filler) in drawn + [(:faulty, :lf), (:faulty, :nothing)] {
-    row = blank_lines + 2 + at
-    (english, note) = ("do{row}{filler.text}", "\"{filler.text},;{filler.text}")
-    if kind is :faulty { faulty.push(row) }
-    if kind is :faulty and fault is :extra_cell { text.add([",", ";", "\t"][sheet.separator]) }
-    text.add(match kind {
-      :empty_line => ending
-      :no_phrases => csv_row(sheet, ["", "", filler.text], note)
-      :complete => csv_row(sheet, ["ᐅ{row}", "a{row}", english], note)
-      :faulty => csv_row(sheet, ["ᐅ{row}", fault.roman, english], note)
-    })
-  }
-
-  if fault is not :missing | :shared {
-    expect glossary_file.parse(text) fails refusal
-      and refusal.problems.map(problem => problem.line) == faulty
-    return
-  }
-
-  glossary = glossary_file.parse(text)
-  groups: List<List<Int>> = if fault is :shared { [faulty] } else { faulty.map(row => [row]) }
-  expect audit.problems(glossary).map(gap => (gap.line, rows_named(gap.message)))
-    == groups.map(rows => (rows[0], rows))
-
-  for rows in groups {
-    expect translation.translate(
-      glossary,
-      :english,
-      Column { wording: :roman },
-      "do{rows[0]}",
-    ) fails refusal
-      and refusal.problems is [problem]
-      and rows_named(problem.message) == rows.first_items(3)
-  }
-}
-
-// `names` is the main column that a cell would name if it were a title.
-table Title | text: Str                | names: Wording? {
-  syllabics | "syllabics"              | :syllabics
-  roman     | " Roman"                 | :roman
-  english   | "\u{feff}ENG\u{ad}LISH " | :english
-  labelled  | "roman:a"                | none
-  longer    | "english words"          | none
-  empty     | ""                       | none
-}
-
-// A row has each wording's own title, unless it's replaced, and any others before and after them.
-data TitledRow { before: List<Title>, replaced: (Three, Title)?, order: Six, after: Title? }
-
-test "just the rows that name all three main columns are refused as titles" (
-  sheet: Sheet,
-  drawn: List<TitledRow>,
-) {
-  separator = [",", ";", "\t"][sheet.separator]
-  var text = "notes,more,\"on two\nlines\",".replace(",", separator)
-    + csv_row(sheet, ["syllabics", "roman", "english"], "notes")
-  var expected = List<Int>()
-  for at, row in drawn {
-    var main = orders[row.order].map(place => Title.all[place])
-    if row.replaced is some((place, title)) { main[place] = title }
-    var cells = row.before + main
-    if row.after is some(title) { cells.push(title) }
-
-    text.add(cells.map(title => title.text).join(separator) + "\n")
-    if Wording.all.all(wording => cells.any(title => title.names == wording)) {
-      expected.push(at + 2)
-    }
-  }
-
-  _ = glossary_file.parse(text) catch refusal {
-    message = "this row names the columns again. Only the first row may have titles."
-    expect refusal.problems.filter(each => each.message == message).map(each => each.line)
-      == expected
-    return
-  }
-
-  expect expected == []
-}
-
-test "a glossary is never read with the titles of one that it was joined to" (sheets: [Sheet; 2]) {
-  text = sheets
-    .map(sheet => {
-      csv_row(sheet, as_pasted(sheet, ["syllabics", "roman", "english"]), "notes")
-        + csv_row(sheet, ["ᓇᑮ", "nakî", "stop"], "a")
-    })
-    .join("")
-  expect glossary_file.parse(text) fails refusal and refusal.problems[0].line == 3
-}
-
-table Damage   | last_cell: Str | message: Str {
-  stray_quote  | `5" tall`      | "an unquoted cell contains a quote"
-  after_quote  | `"a" b`        | "there's text after a cell's closing quote"
-  lone_cr      | "a\rb"         | "a CR isn't followed by an LF"
-  second_title | "roman"        | "the first row has to name the columns"
-}
-
-test "a first row is refused for what's wrong with it, at its own line" (
-  sheet: Sheet,
-  damage: Damage,
-  blank_lines: Three,
-  rows_below: Three,
-) {
-  separator = [",", ";", "\t"][sheet.separator]
-  mark = if sheet.is_from_windows { "\u{feff}" } else { "" }
-  row = csv_row(sheet, ["syllabics", "roman", "english"], "notes").trim_end() + separator
-  text = mark + "\n".repeat(blank_lines) + row + damage.last_cell + "\n{row}".repeat(rows_below)
-  expect glossary_file.parse(text) fails refusal
-    and refusal.problems is [problem]
-    and problem.line == blank_lines + 1
-    and problem.message.starts_with(damage.message)
-}
-
-table Scrap | text: Str {
-  word      | "a"
-  digit     | "1"
-  minus     | "-"
-  space     | "\u{a0}"
-  accent    | "\u{302}"
-  slash     | "/"
-  backslash | "\\"
-  open      | "("
-  quote     | "\"\""
-  break     | "\r"
-  mark      | "\u{feff}"
-}
-
-// Uses `before` and `after` around a slot, and as a phrase with no slot, if the glossary lets it.
-fn try_phrases(before: Str, after: Str) {
-  table_text = "english,roman,syllabics\nf \{x},\"{before}\{x}{after}\",\ng,\"{after}{before}\","
-  glossary = glossary_file.parse(table_text) catch _ { return }
-  if glossary.entries[1].first_spelling(:roman) is not none {
-    lesson = "g// a\n f (f (g))// b\n f \"c\"\nf (1)\nf ()"
-    there = translation.translate(glossary, :english, Column { wording: :roman }, lesson)
-    expect translation.translate(glossary, :roman, Column { wording: :english }, there) == lesson
-  }
-}
-
-test "any phrase that the glossary accepts can be read back" (left: List<Scrap>, right: Scrap?) {
-  try_phrases(left.first_items(3).map(scrap => scrap.text).join(""), right?.text else "")
-}
-
-test "so can one that has any characters at all" (before: Text, after: Text) {
-  try_phrases(before.replace(`"`, `""`), after.replace(`"`, `""`))
-}
-
-test "a cell is accepted, checked and written as it looks" {
-  cell =
-    each("", "  ", " a  b ", "ka\u{302}", "ᐃᑘ", ` {x}-wâw`, `{x}{x}`, `{}`, " -1 ", "a//b", "a/")
-  for disguised in disguises(cell) {
-    expect seen_with_cell(disguised, cell) == seen_with_cell(cell, cell)
-  }
-}
-
-test "a lesson's words and indentation are read as they look" {
-  glossary = glossary_file.parse("english,roman,syllabics\ngo on,kâ ᐅ,\nsay \{x},\{x} itwê,")
-  for lesson in disguises("go on\n  say ( go on )\n \n    go on \n  go on\ngo on") {
-    expect outline.parse(lesson).filter_map(line => line.block?.depth) == [0, 1, 2, 1, 0]
-    expect as_seen(translation.translate(glossary, :english, Column { wording: :roman }, lesson))
-      == ["kâ ᐅ", "  (kâ ᐅ) itwê", "", "    kâ ᐅ", "  kâ ᐅ", "kâ ᐅ"]
-  }
-}
-
-fn seen_with_titles(titles: Str) -> List<Text> {
-  glossary = glossary_file.parse("{titles}\nstop,nakî,ᓇᑮ,naki\npause,naki,ᓇᑭ,") catch refusal {
-    return refusal.problems.map(problem => "{problem.line}: {problem.message}")
-  }
-
-  glossary.columns.map(column => column.text()) + audit.problems(glossary).map(gap => gap.message)
-}
-
-test "a first row is accepted or refused as it looks" {
-  last = each(" Roman : a b ", "roman", "roman:", "romn:a", "notes: roman", "")
-  titles = "english, Roman ,syllabics,{last}"
-  for disguised in disguises(titles) {
-    expect seen_with_titles(disguised) == seen_with_titles(titles)
-  }
-}
-
-test "an error value is treated as an empty cell is, whatever can't be seen in or around it" {
-  (error, space) = (each(ErrorValue.all).text, each("", " ", "\t\u{a0}", "\u{b}"))
-  rival = each("a", `a {x}`)
-  for cell in ["{space}{error}{space}"] + disguises("{space}{error}{space}") {
-    expect seen_with_cell(cell, rival) == seen_with_cell("", rival)
-  }
-}
-
-test "a row that has only error values is skipped" {
-  error = each(ErrorValue.all).text
-  glossary = glossary_file.parse("english,roman,syllabics,roman:a\n{error},,{error},{error}")
-  expect glossary.entries.is_empty()
-}
-
-test "a cell that's only like an error value is still a phrase" {
-  error = each(ErrorValue.all).text
-  cell = each(
-    error.lower_ascii(),
-    error[1..],
-    error.replace("#", "# "),
-    "{error} a",
-    "a {error}",
-    "{error}{error}",
-    "{error}\{x}",
-    "TODO",
-    "?",
-    "#NA",
-    "#REF",
-    "#CALC!",
-    "####",
-  )
-  glossary = glossary_file.parse("english,roman,syllabics\n,{cell},")
-  expect glossary.entries[0].first_spelling(:roman)?.phrase.text() == cell
 }

@@ -1,3 +1,10 @@
+import ./columns { Column }
+import ./glossary_file
+import ./testing/answers { seen_with_cell }
+import ./testing/characters { disguises }
+import ./testing/sheets { ErrorValue }
+import ./translation
+
 fn phrase_in(cell: Str) -> Phrase { parse(cell) else panic("expected a phrase") }
 
 fn key(cell: Str) -> Key { phrase_in(cell).key }
@@ -72,4 +79,72 @@ test "any other character is accepted, and if it shows, only matches another enc
     expect key(spelling) == key(plain) and key(spelling) != key("ab")
     expect first_with_key.get_or_insert(key(spelling), plain) == plain
   }
+}
+
+table Scrap | text: Str {
+  word      | "a"
+  digit     | "1"
+  minus     | "-"
+  space     | "\u{a0}"
+  accent    | "\u{302}"
+  slash     | "/"
+  backslash | "\\"
+  open      | "("
+  quote     | "\"\""
+  break     | "\r"
+  mark      | "\u{feff}"
+}
+
+// Uses `before` and `after` around a slot, and as a phrase with no slot, if the glossary lets it.
+fn try_phrases(before: Str, after: Str) {
+  table_text = "english,roman,syllabics\nf \{x},\"{before}\{x}{after}\",\ng,\"{after}{before}\","
+  glossary = glossary_file.parse(table_text) catch _ { return }
+  if glossary.entries[1].first_spelling(:roman) is not none {
+    lesson = "g// a\n f (f (g))// b\n f \"c\"\nf (1)\nf ()"
+    there = translation.translate(glossary, :english, Column { wording: :roman }, lesson)
+    expect translation.translate(glossary, :roman, Column { wording: :english }, there) == lesson
+  }
+}
+
+test "any phrase that the glossary accepts can be read back" (left: List<Scrap>, right: Scrap?) {
+  try_phrases(left.first_items(3).map(scrap => scrap.text).join(""), right?.text else "")
+}
+
+test "so can one that has any characters at all" (before: Text, after: Text) {
+  try_phrases(before.replace(`"`, `""`), after.replace(`"`, `""`))
+}
+
+test "an error value is treated as an empty cell is, whatever can't be seen in or around it" {
+  (error, space) = (each(ErrorValue.all).text, each("", " ", "\t\u{a0}", "\u{b}"))
+  rival = each("a", `a {x}`)
+  for cell in ["{space}{error}{space}"] + disguises("{space}{error}{space}") {
+    expect seen_with_cell(cell, rival) == seen_with_cell("", rival)
+  }
+}
+
+test "a row that has only error values is skipped" {
+  error = each(ErrorValue.all).text
+  glossary = glossary_file.parse("english,roman,syllabics,roman:a\n{error},,{error},{error}")
+  expect glossary.entries.is_empty()
+}
+
+test "a cell that's only like an error value is still a phrase" {
+  error = each(ErrorValue.all).text
+  cell = each(
+    error.lower_ascii(),
+    error[1..],
+    error.replace("#", "# "),
+    "{error} a",
+    "a {error}",
+    "{error}{error}",
+    "{error}\{x}",
+    "TODO",
+    "?",
+    "#NA",
+    "#REF",
+    "#CALC!",
+    "####",
+  )
+  glossary = glossary_file.parse("english,roman,syllabics\n,{cell},")
+  expect glossary.entries[0].first_spelling(:roman)?.phrase.text() == cell
 }
