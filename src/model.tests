@@ -3,7 +3,7 @@
 import unicode
 import ./audit
 import ./columns { Column, Wording }
-import ./glossary
+import ./glossary { Glossary }
 import ./glossary_file
 import ./handout
 import ./testing/answers { rows_named }
@@ -170,7 +170,7 @@ fn looks(model: Model, id: Int, cell: Cell) -> List<Text> {
   gaps(model.rows, id, cell, word => "{word.looks}")
 }
 
-fn glossary_of(model: Model, sheet: Sheet) -> glossary.Glossary {
+fn glossary_of(model: Model, sheet: Sheet) -> Glossary {
   labelled = List.filled_by(model.labelled.size, at => labelled_column(model, at))
   all = Wording.all.map(wording => Column { wording }) + labelled
   titles = all.map(column => {
@@ -237,28 +237,66 @@ fn has_unclosed_name(rows: [Row], top: Node) -> Bool {
   })
 }
 
+// A lesson that a learner wrote in `from`, and that's to be translated to `to`.
+data Trial { model: Model, steps: List<Step>, indent: Indent, from: Wording, to: Column }
+
 // With an `original`, each block is followed by a comment that has it as that writer spelled it.
-fn spell_lesson(
-  model: Model,
-  writer: Writer,
-  indent: Indent,
-  steps: [Step],
-  original: Writer? = none,
-) -> Text {
+fn Trial.spelled_by(self, writer: Writer, original: Writer? = none) -> Text {
   var text = "", depth = -1
-  for step in steps {
+  for step in @steps {
     if step.aside is some(aside) { text.add(" //{on_one_line(aside)}{step.ending.text}") }
     depth = max(depth + 1 - step.outdent, 0)
-    text.add(indent.text.repeat(depth) + spell_node(model, writer, step.node))
+    text.add(@indent.text.repeat(depth) + spell_node(@model, writer, step.node))
     if step.comment is some((comment, rest)) { text.add(comment.start + on_one_line(rest)) }
     text.add(step.ending.text)
     if original is some(first) {
-      text.add("{indent.text.repeat(depth)}// {spell_node(model, first, step.node)}")
+      text.add("{@indent.text.repeat(depth)}// {spell_node(@model, first, step.node)}")
       text.add(step.ending.text)
     }
   }
 
   text
+}
+
+fn Trial.source(self) -> Text { @spelled_by(:learner(@from)) }
+
+// The line of each step's block, and the step.
+fn Trial.numbered(self) -> List<(Int, Step)> {
+  var found = List<(Int, Step)>(), line = 0
+  for step in @steps {
+    line += if step.aside is none { 1 } else { 2 }
+    found.push((line, step))
+  }
+
+  found
+}
+
+// The lines that have a soft line break in a comment, or in a name that looks unclosed.
+fn Trial.broken_lines(self) -> List<Int> {
+  var broken = List<Int>()
+  for (line, step) in @numbered() {
+    if step.aside is some(aside) and has_soft_break(aside) { broken.push(line - 1) }
+    if has_unclosed_name(@model.rows, step.node)
+        or (step.comment is some((_, rest)) and has_soft_break(rest)) {
+      broken.push(line)
+    }
+  }
+
+  broken
+}
+
+// The lines that need a phrase which is missing or has two readings.
+fn Trial.blocked_lines(self) -> List<Int> {
+  @lines_where(node => is_blocked(@model, @from, @to, node))
+}
+
+// The lines whose blocks can't go in a handout's comments.
+fn Trial.unshown_lines(self) -> List<Int> {
+  @lines_where(node => has_soft_break(spell_node(@model, :learner(@from), node)))
+}
+
+fn Trial.lines_where(self, is_wrong: fn(Node) -> Bool) -> List<Int> {
+  @numbered().filter(((_, step)) => is_wrong(step.node)).map(((line, _)) => line)
 }
 
 fn is_blocked(model: Model, from: Wording, to: Column, top: Node) -> Bool {
@@ -310,47 +348,51 @@ fn try_lesson(
     nodes_used(model.rows, step.node).all(node => pick(model, :learner(from), node) is not none)
   })
 
-  source = spell_lesson(model, :learner(from), indent, steps)
+  trial = Trial { model, steps, indent, from, to }
   glossary = glossary_of(model, sheet)
-
-  var broken_lines = List<Int>(), blocked_lines = List<Int>(), unshown_lines = List<Int>(), line = 0
-  for step in steps {
-    line += if step.aside is none { 1 } else { 2 }
-    if step.aside is some(aside) and has_soft_break(aside) { broken_lines.push(line - 1) }
-    if has_unclosed_name(model.rows, step.node)
-        or (step.comment is some((_, rest)) and has_soft_break(rest)) {
-      broken_lines.push(line)
-    }
-
-    if is_blocked(model, from, to, step.node) { blocked_lines.push(line) }
-    if has_soft_break(spell_node(model, :learner(from), step.node)) { unshown_lines.push(line) }
+  broken_lines = trial.broken_lines()
+  refused_lines = if broken_lines.is_empty() { trial.blocked_lines() } else { broken_lines }
+  if refused_lines.is_empty() {
+    try_translation(glossary, trial)
+    try_handout(glossary, trial)
+  } else {
+    expect_refusal(glossary, trial, refused_lines)
   }
+}
 
-  refused_lines = if broken_lines.is_empty() { blocked_lines } else { broken_lines }
-  there = translation.translate(glossary, from, to, source) catch refusal {
-    expect refusal.problems.map(problem => problem.line) == refused_lines
-    expect handout.translate(glossary, from, to, source) fails same and same == refusal
+// The refusal is the same with and without --show-original.
+fn expect_refusal(glossary: Glossary, trial: Trial, lines: [Int]) {
+  source = trial.source()
+  expect translation.translate(glossary, trial.from, trial.to, source) fails refusal
+    and refusal.problems.map(problem => problem.line) == lines
+    and handout.translate(glossary, trial.from, trial.to, source) fails same
+    and same == refusal
+}
+
+fn try_translation(glossary: Glossary, trial: Trial) {
+  source = trial.source()
+  there = translation.translate(glossary, trial.from, trial.to, source)
+  expect there == trial.spelled_by(:program(trial.to))
+
+  ways_back = columns_of(trial.model, trial.from)
+  for back in ways_back {
+    again = translation.translate(glossary, trial.to.wording, back, there)
+    expect again == trial.spelled_by(:program(back))
+    if ways_back.size == 1 { expect again == source }
+  }
+}
+
+fn try_handout(glossary: Glossary, trial: Trial) {
+  shown = handout.translate(glossary, trial.from, trial.to, trial.source()) catch refusal {
+    expect refusal.problems.map(problem => problem.line) == trial.unshown_lines()
     return
   }
 
-  expect refused_lines == []
-  expect there == spell_lesson(model, :program(to), indent, steps)
-  for back in columns_of(model, from) {
-    again = translation.translate(glossary, to.wording, back, there)
-    expect again == spell_lesson(model, :program(back), indent, steps)
-    if columns_of(model, from).size == 1 { expect again == source }
-  }
-
-  shown = handout.translate(glossary, from, to, source) catch refusal {
-    expect refusal.problems.map(problem => problem.line) == unshown_lines
-    return
-  }
-
-  expect unshown_lines == []
-  expect shown == spell_lesson(model, :program(to), indent, steps, :learner(from))
-  for back in columns_of(model, from) {
-    expect translation.translate(glossary, to.wording, back, shown)
-      == spell_lesson(model, :program(back), indent, steps, :learner(from))
+  expect trial.unshown_lines() == []
+  expect shown == trial.spelled_by(:program(trial.to), :learner(trial.from))
+  for back in columns_of(trial.model, trial.from) {
+    expect translation.translate(glossary, trial.to.wording, back, shown)
+      == trial.spelled_by(:program(back), :learner(trial.from))
   }
 }
 
