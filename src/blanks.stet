@@ -1,5 +1,7 @@
-// Spaces, and the characters that don't show at all, such as soft hyphens and zero-width spaces.
-// Those come along with pasted text, and mustn't change how it's read.
+// The characters that have nothing to read: spaces, invisible characters and soft line breaks.
+// Invisible ones, such as soft hyphens, come along with pasted text, and mustn't change how it's
+// read. A soft line break looks like a new line, but doesn't start one. This module finds those
+// wherever they are, and syntax.stet says which are stray.
 import unicode
 
 // Marks that change the direction of text don't count, since what they do can be seen.

@@ -49,6 +49,7 @@ spec fn is_handout(source: [Line], target: [Line], lines: [Line]) -> Bool {
     and every at in 0..source.size { shows_line(source, target, lines, at) }
 }
 
+// The block goes into a comment, where even a break that was in a name or a string would be stray.
 spec fn can_be_shown(line: Line) -> Bool {
   if line.block is some(block) { not blanks.has_soft_break(syntax.text_of(block.form)) }
 }
@@ -101,7 +102,6 @@ fn add_originals(source: [Line], take target: List<Line>) -> List<Line> {
   lines
 }
 
-// A name or a string may have a soft line break, but a comment that has one can't be read back.
 fn cannot_show(soft_break: Char) -> Text {
   "this line has a soft line break ({blanks.code_of(soft_break)}) in a name or a string,"
     + " which can't go in a comment. Remove it, or leave out --show-original."

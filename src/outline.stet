@@ -17,7 +17,7 @@ pub data Placed { depth: Size, form: Form }
 const line_ends = ascii_set("\r\n")
 
 type BadIndent {}
-type SoftBreak { character: Char }
+type StrayBreak { character: Char }
 
 // A lesson's characters, in the order that they're written.
 pub spec fn text_of(lines: [Line]) -> [u8] { lines.flat_map(line => line_text(line)) }
@@ -72,10 +72,10 @@ pub spec fn has_unbroken_block(line: Line) -> Bool {
   every byte in syntax.text_of(block.form) { byte is not '\r' | '\n' }
 }
 
-// Whether an editor may show this as several lines, other than by breaking one name or string.
-spec fn has_soft_break(line: Line) -> Bool {
+// Outside a block there are no names or strings, so every soft line break there is stray.
+spec fn has_stray_break(line: Line) -> Bool {
   blanks.has_soft_break(line.before)
-    or (line.block is some(block) and syntax.has_soft_break(block.form))
+    or (line.block is some(block) and syntax.has_stray_break(block.form))
     or blanks.has_soft_break(line.after)
 }
 
@@ -88,7 +88,7 @@ pub fn parse(text: Str) -> List<Line> {
         and hides_no_words(line)
         and is_one_line(line_text(line))
         and has_unbroken_block(line)
-        and not has_soft_break(line)
+        and not has_stray_break(line)
         and (ends_with_break(line) or at == result.size - 1)
     }
   }
@@ -101,7 +101,7 @@ pub fn parse(text: Str) -> List<Line> {
     invariant every line in lines { hides_no_words(line) }
     invariant every line in lines { is_one_line(line_text(line)) }
     invariant every line in lines { has_unbroken_block(line) }
-    invariant every line in lines { not has_soft_break(line) }
+    invariant every line in lines { not has_stray_break(line) }
     invariant if problems.is_empty() {
       lines.size == at and every done in 0..min(at, split.size - 1) { ends_with_break(lines[done]) }
     }
@@ -117,12 +117,12 @@ pub fn parse(text: Str) -> List<Line> {
         Line { before, block: Placed { depth, form }, after: after + ending }
       }
 
-      if line.first_soft_break() is some(character) { fail SoftBreak { character } }
+      if line.first_stray_break() is some(character) { fail StrayBreak { character } }
       lines.push(line)
     } catch e {
       message: Text = match e {
         BadIndent(_) => "the indentation doesn't line up with any block above"
-        SoftBreak(found) => found.message()
+        StrayBreak(found) => found.message()
         syntax.Mistake(mistake) => mistake.message
       }
 
@@ -169,15 +169,15 @@ pub fn Line.ending(self) -> Str {
   }
 }
 
-fn Line.first_soft_break(self) -> Char? {
-  claim (result is not none) == has_soft_break(self)
+fn Line.first_stray_break(self) -> Char? {
+  claim (result is not none) == has_stray_break(self)
 
   blanks.first_soft_break(@before)
-    else @block?.form.first_soft_break()
+    else @block?.form.first_stray_break()
     else blanks.first_soft_break(@after)
 }
 
-fn SoftBreak.message(self) -> Text {
+fn StrayBreak.message(self) -> Text {
   "this line has a soft line break ({blanks.code_of(@character)}). Use an ordinary line break."
 }
 

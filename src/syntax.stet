@@ -103,14 +103,14 @@ spec fn ends_in_escape(text: [u8]) -> Bool {
   text.last() == '\\' and not ends_in_escape(text[..text.size - 1])
 }
 
-// Whether the form, or one inside it, has a soft line break that counts as outside its names and
-// strings.
-pub spec fn has_soft_break(form: Form) -> Bool {
+// Whether the form, or one inside it, has a stray break: a soft line break that could hide a block.
+// That's any outside a name or a string, and any in a name that seems to have lost its ].
+pub spec fn has_stray_break(form: Form) -> Bool {
   (any words in form.words { blanks.has_soft_break(words) }) or any argument in form.arguments {
     match argument {
       :literal(text) if text.get(0) == '[' => swallows_name(text)
       :literal(text) => text.get(0) != '"' and blanks.has_soft_break(text)
-      :nested(inner) => has_soft_break(inner)
+      :nested(inner) => has_stray_break(inner)
     }
   }
 }
@@ -249,16 +249,15 @@ pub fn is_number(text: Str) -> Bool {
   digits.bytes.all(byte => number_marks.has(byte)) and digits.bytes.any(byte => byte.is_digit())
 }
 
-// Leaves out those that a name or a string may have.
-pub fn Form.first_soft_break(self) -> Char? {
-  claim (result is not none) == has_soft_break(self)
+pub fn Form.first_stray_break(self) -> Char? {
+  claim (result is not none) == has_stray_break(self)
 
   for at, argument in @arguments {
     found = blanks.first_soft_break(@words[at]) else match argument {
       :literal(name) if name.get(0) == '[' => break_before_bracket(name)
       :literal(string) if string.get(0) == '"' => none
       :literal(number) => blanks.first_soft_break(number)
-      :nested(form) => form.first_soft_break()
+      :nested(form) => form.first_stray_break()
     }
 
     if found is not none { return found }
