@@ -1,8 +1,9 @@
 import ./glossary_file
+import ./testing/answers { with_lines }
 
 fn listed(rows: [Text]) -> List<Text> {
   glossary = glossary_file.parse("syllabics,roman,english\n" + rows.join("\n"))
-  problems(glossary).map(problem => "{problem.line}: {problem.message}")
+  with_lines(problems(glossary))
 }
 
 test "each empty cell is listed" {

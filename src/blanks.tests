@@ -3,7 +3,7 @@ import ./audit
 import ./columns { Column }
 import ./glossary_file
 import ./outline
-import ./testing/answers { as_seen, seen_with_cell }
+import ./testing/answers { as_seen, seen_with_cell, with_lines }
 import ./testing/characters { disguises }
 import ./translation
 
@@ -26,7 +26,7 @@ test "a lesson's words and indentation are read as they look" {
 
 fn seen_with_titles(titles: Str) -> List<Text> {
   glossary = glossary_file.parse("{titles}\nstop,nakî,ᓇᑮ,naki\npause,naki,ᓇᑭ,") catch refusal {
-    return refusal.problems.map(problem => "{problem.line}: {problem.message}")
+    return with_lines(refusal.problems)
   }
 
   glossary.columns.map(column => column.text()) + audit.problems(glossary).map(gap => gap.message)

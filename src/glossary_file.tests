@@ -1,16 +1,13 @@
 import ./audit
-import ./testing/answers { rows_named }
-import ./testing/sheets { Six, Three, as_pasted, csv_row, orders }
+import ./testing/answers { rows_named, with_lines }
+import ./testing/sheets { Separator, Six, Three, as_pasted, csv_row, orders }
 import ./translation
 
 const sample: Str = embed "../examples/glossary.csv"
 const titles = "syllabics,roman,english\n"
 
 fn complaints(text: Str) -> List<Text> {
-  _ = parse(text) catch refusal {
-    return refusal.problems.map(problem => "{problem.line}: {problem.message}")
-  }
-
+  _ = parse(text) catch refusal { return with_lines(refusal.problems) }
   []
 }
 
@@ -25,7 +22,7 @@ test "a phrase finds each block that has it, in its own wording only" {
 
 test "a spreadsheet's export is read, with its notes and empty rows" {
   rows = "\u{feff}Roman ||English|Syllabics|\r\n|a heading|||\r\n\r\nêkwa||\"and, then\"| |\r\n"
-  glossary = parse(rows.replace("|", each(",", ";", "\t")))
+  glossary = parse(rows.replace("|", each(Separator.all).text))
   [entry] = glossary.entries else panic("expected one entry")
   expect entry.row == 4
   expect entry.spellings.map(spelling => (spelling.column.wording, spelling.phrase.text()))
@@ -57,7 +54,7 @@ test "a first row that isn't valid CSV is refused for that, and not for its name
 
 test "labelled columns may be anywhere, and come after the main ones" {
   row = "roman:b|english|notes: roman|English : b|roman|syllabics|roman:B|roman:a"
-  glossary = parse(row.replace("|", each(",", ";", "\t")))
+  glossary = parse(row.replace("|", each(Separator.all).text))
   expect glossary.columns.map(column => column.text())
     == ["english", "roman", "syllabics", "roman:b", "english:b", "roman:B", "roman:a"]
 }
@@ -73,7 +70,7 @@ test "a label can't be empty, or used twice for a wording" {
     ("Roman : \u{200b}", "the column roman: needs a label after its colon"),
     ("roman:â b|ROMAN: a\u{302}  b", "the first row names the column roman:â b twice"),
   )
-  row = "\nsyllabics|roman|{extra}|english".replace("|", each(",", ";", "\t"))
+  row = "\nsyllabics|roman|{extra}|english".replace("|", each(Separator.all).text)
   expect complaints(row) == ["2: {message}"]
 }
 
@@ -132,7 +129,7 @@ test "every message that points into the glossary gives the spreadsheet's row" (
     row = blank_lines + 2 + at
     (english, note) = ("do{row}{filler.text}", "\"{filler.text},;{filler.text}")
     if kind is :faulty { faulty.push(row) }
-    if kind is :faulty and fault is :extra_cell { text.add([",", ";", "\t"][sheet.separator]) }
+    if kind is :faulty and fault is :extra_cell { text.add(sheet.separator.text) }
     text.add(match kind {
       :empty_line => ending
       :no_phrases => csv_row(sheet, ["", "", filler.text], note)
@@ -180,7 +177,7 @@ test "just the rows that name all three main columns are refused as titles" (
   sheet: sheets.Sheet,
   drawn: List<TitledRow>,
 ) {
-  separator = [",", ";", "\t"][sheet.separator]
+  separator = sheet.separator.text
   var text = "notes,more,\"on two\nlines\",".replace(",", separator)
     + csv_row(sheet, ["syllabics", "roman", "english"], "notes")
   var expected = List<Int>()
@@ -231,7 +228,7 @@ test "a first row is refused for what's wrong with it, at its own line" (
   blank_lines: Three,
   rows_below: Three,
 ) {
-  separator = [",", ";", "\t"][sheet.separator]
+  separator = sheet.separator.text
   mark = if sheet.is_from_windows { "\u{feff}" } else { "" }
   row = csv_row(sheet, ["syllabics", "roman", "english"], "notes").trim_end() + separator
   text = mark + "\n".repeat(blank_lines) + row + damage.last_cell + "\n{row}".repeat(rows_below)

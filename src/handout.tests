@@ -1,4 +1,5 @@
 import ./glossary_file
+import ./testing/characters { Ending, SoftBreak }
 
 const sample: Str = embed "../examples/glossary.csv"
 
@@ -12,7 +13,7 @@ test "a line with no block gets no added line" {
 }
 
 test "a last line with no ending borrows that of the line before, whatever is on it" {
-  (above, ending) = (each(" ", "// a"), each("\n", "\r\n", "\r"))
+  (above, ending) = (each(" ", "// a"), each(Ending.all).text)
   expect in_roman("start\r\n{above}{ending}jump")
     == "mâcihtâ\r\n// start\r\n{above}{ending}kwâskohti{ending}// jump"
   expect in_roman("{ending}jump ") == "{ending}kwâskohti {ending}// jump"
@@ -24,16 +25,11 @@ test "invisible characters are repeated from a block, but not from its indentati
 }
 
 test "a soft line break in a name or a string is refused, since a comment can't have one" {
-  (soft, code) = each(
-    ("\u{b}", "U+000B"),
-    ("\u{c}", "U+000C"),
-    ("\u{85}", "U+0085"),
-    ("\u{2028}", "U+2028"),
-    ("\u{2029}", "U+2029"),
-  )
-  message = "this line has a soft line break ({code}) in a name or a string,"
+  soft = each(SoftBreak.all)
+  message = "this line has a soft line break ({soft.code}) in a name or a string,"
     + " which can't go in a comment. Remove it, or leave out --show-original."
-  lesson = "start\n  move \"a{soft}jump\" steps\n\n  move (move [{soft}\u{b}] steps) steps"
+  lesson =
+    "start\n  move \"a{soft.text}jump\" steps\n\n  move (move [{soft.text}\u{b}] steps) steps"
   expect in_roman(lesson) fails refusal
     and refusal.problems == [Problem { line: 2, message }, Problem { line: 4, message }]
 }
@@ -66,12 +62,6 @@ table Remark | text: Str {
   spaces     | " \u{a0}"
   touching   | "//"
   comment    | "\t// jump "
-}
-
-table Ending | text: Str {
-  lf         | "\n"
-  crlf       | "\r\n"
-  cr         | "\r"
 }
 
 test "a handout is the translation, with a break and an original after each block's line" (

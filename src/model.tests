@@ -7,6 +7,7 @@ import ./glossary { Glossary }
 import ./glossary_file
 import ./handout
 import ./testing/answers { rows_named }
+import ./testing/characters { Ending, soft_breaks }
 import ./testing/sheets { Four, Labelled, Sheet, Six, Three, as_pasted, csv_row, orders }
 import ./translation
 
@@ -37,19 +38,13 @@ table Sample | text: Str {
   name       | "[kâ ᐅ]"
   odd_name   | "[ ka\u{302}  // (\" ]"
   string     | `"a\" ] // \\"`
-  broken     | "[\u{b}\u{c}\u{85}\u{2028}\u{2029}]"
+  broken     | "[{soft_breaks}]"
   unclosed   | "[a\u{2028}[b]"
   number     | "( 007.0)"
   blank      | "()"
 }
 
 type Literal = sample(Sample) | name(Text) | string(Text)
-
-table Ending | text: Str {
-  lf         | "\n"
-  crlf       | "\r\n"
-  cr         | "\r"
-}
 
 table Indent | text: Str {
   spaces     | "  "
@@ -72,9 +67,7 @@ type Steps = List<Step> where it.size <= 4
 
 fn on_one_line(text: Str) -> Text { text.replace("\r", "").replace("\n", "") }
 
-fn has_soft_break(text: Str) -> Bool {
-  text.chars.any(c => "\u{b}\u{c}\u{85}\u{2028}\u{2029}".chars.has(c))
-}
+fn has_soft_break(text: Str) -> Bool { text.chars.any(c => soft_breaks.chars.has(c)) }
 
 // Whether a [ comes after a soft line break in this name.
 fn looks_unclosed(literal: Literal) -> Bool {

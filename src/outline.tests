@@ -1,3 +1,5 @@
+import ./testing/characters { SoftBreak }
+
 fn depths(text: Str) -> List<Size> { parse(text).filter_map(line => line.block?.depth) }
 
 test depths {
@@ -87,7 +89,7 @@ test "only spaces, and invisible characters before a block, are set aside as lay
     c = Char.of(u32(code)) else continue
     if c is '(' | ')' | '[' | ']' | '"' | '\r' | '\n' { continue }
 
-    if Break.all.any(soft => soft.text == "{c}") {
+    if SoftBreak.all.any(soft => soft.text == "{c}") {
       expect parse("\n{c}a{c}") fails Refusal { .. }
       continue
     }
@@ -98,14 +100,6 @@ test "only spaces, and invisible characters before a block, are set aside as lay
     expect line.before == if is_invisible { "{c}" } else { layout }
     expect line.after == layout
   }
-}
-
-table Break           | text: Str  | code: Str {
-  vertical_tab        | "\u{b}"    | "U+000B"
-  form_feed           | "\u{c}"    | "U+000C"
-  next_line           | "\u{85}"   | "U+0085"
-  line_separator      | "\u{2028}" | "U+2028"
-  paragraph_separator | "\u{2029}" | "U+2029"
 }
 
 // A part of a line, with # where a soft line break may go.
@@ -132,9 +126,9 @@ type Small = Int where 0 <= it < 4
 
 data DrawnLine {
   outdent: Small,
-  in_indent: (Small, Break)?,
-  parts: List<(Spot, Break?)>,
-  comment: (Spot, Break?)?,  // Here nothing is a name or a string.
+  in_indent: (Small, SoftBreak)?,
+  parts: List<(Spot, SoftBreak?)>,
+  comment: (Spot, SoftBreak?)?,  // Here nothing is a name or a string.
 }
 
 test "just the lines with a soft line break outside a name or a string are refused" (
@@ -142,7 +136,7 @@ test "just the lines with a soft line break outside a name or a string are refus
 ) {
   var text = "", depth = -1, problems = List<Problem>()
   for at, line in drawn {
-    var written = "", breaks = List<Break>()
+    var written = "", breaks = List<SoftBreak>()
     if not line.parts.is_empty() { depth = max(depth + 1 - line.outdent, 0) }
     written.add("  ".repeat(max(depth, 0)))
     if line.in_indent is some((place, soft)) {
@@ -192,8 +186,8 @@ table Between | text: Str {
 
 test "a name that wasn't closed is refused, however the line before the next one was broken" (
   first: List<Between>,
-  breaks: List<(Break, Between)>,
-  last: Break,
+  breaks: List<(SoftBreak, Between)>,
+  last: SoftBreak,
   is_nested: Bool,
 ) {
   unclosed = "set [a"

@@ -1,7 +1,7 @@
 import ./columns { Column }
 import ./glossary_file
 import ./testing/answers { seen_with_cell }
-import ./testing/characters { disguises }
+import ./testing/characters { SoftBreak, disguises }
 import ./testing/sheets { ErrorValue }
 import ./translation
 
@@ -39,7 +39,7 @@ test "a phrase can't use a lesson's own punctuation" {
 }
 
 test "a soft line break is dropped at either end of a cell, and refused inside it" {
-  soft = each("\u{b}", "\u{c}", "\u{85}", "\u{2028}", "\u{2029}")
+  soft = each(SoftBreak.all).text
   expect phrase_in("{soft}a b{soft}").text() == "a b"
   expect parse("a{soft}b") fails Mistake.control
 }

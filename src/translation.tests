@@ -1,4 +1,5 @@
 import ./glossary_file
+import ./testing/answers { with_lines }
 
 const sample: Str = embed "../examples/glossary.csv"
 const english: Str = embed "../examples/rabbit.txt"
@@ -18,10 +19,7 @@ fn with_sample(from: Wording, to: Wording, lesson: Str) -> Text {
 }
 
 fn complaints(from: Wording, to: Wording, lesson: Str) -> List<Text> {
-  _ = with_sample(from, to, lesson) catch refusal {
-    return refusal.problems.map(problem => "{problem.line}: {problem.message}")
-  }
-
+  _ = with_sample(from, to, lesson) catch refusal { return with_lines(refusal.problems) }
   []
 }
 

@@ -3,8 +3,13 @@ import unicode
 import ../audit
 import ../columns { Column }
 import ../glossary_file
+import ../problems { Problem }
 import ../translation
 import ./characters { invisibles }
+
+pub fn with_lines(problems: [Problem]) -> List<Text> {
+  problems.map(problem => "{problem.line}: {problem.message}")
+}
 
 // The numbers that follow the word "row".
 pub fn rows_named(message: Str) -> List<Int> {
@@ -25,11 +30,9 @@ pub fn as_seen(text: Str) -> List<Text> {
 pub fn seen_with_cell(cell: Str, rival: Str) -> List<Text> {
   (slot, argument) = if rival.contains(`{x}`) { (`{x}`, "(1)") } else { ("", "") }
   table_text = "english,roman,syllabics\nf{slot},{cell},{cell}\ng{slot},{rival},ᐅ{slot}"
-  glossary = glossary_file.parse(table_text) catch refusal {
-    return refusal.problems.map(problem => "{problem.line}: {problem.message}")
-  }
+  glossary = glossary_file.parse(table_text) catch refusal { return with_lines(refusal.problems) }
 
-  gaps = audit.problems(glossary).map(gap => "{gap.line}: {gap.message.cut('"').0}")
+  gaps = with_lines(audit.problems(glossary)).map(gap => "{gap.cut('"').0}")
   lesson = "g{argument}\nf{argument}"
   there = translation.translate(
     glossary,

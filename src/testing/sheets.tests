@@ -8,6 +8,12 @@ pub type Six = Int where 0 <= it < 6
 
 pub const orders = [[0, 1, 2], [0, 2, 1], [1, 0, 2], [1, 2, 0], [2, 0, 1], [2, 1, 0]]
 
+pub table Separator | text: Str {
+  comma             | ","
+  semicolon         | ";"
+  tab               | "\t"
+}
+
 // Labelled columns go from left to right, with `skipped` other columns before each.
 pub data Labelled { wording: Wording, skipped: Three }
 
@@ -28,7 +34,7 @@ pub table ErrorValue | text: Str {
 
 // How the spreadsheet was arranged and saved. Each note takes two lines.
 pub data Sheet {
-  separator: Three,
+  separator: Separator,
   order: Six,
   notes_at: Four?,
   quotes_all: Bool,
@@ -39,7 +45,7 @@ pub data Sheet {
 
 // `phrases` are in the order of `Wording.all`, and then of `labelled`.
 pub fn csv_row(sheet: Sheet, phrases: [Text], note: Str, labelled: [Labelled] = []) -> Text {
-  separator = [",", ";", "\t"][sheet.separator]
+  separator = sheet.separator.text
   var cells = orders[sheet.order].map(column => phrases[column]), next = 0
   if sheet.notes_at is some(at) { cells.insert(at, note) }
   for at, column in labelled {
