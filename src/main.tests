@@ -1,13 +1,17 @@
-// These tests run the real main on a simulated machine.
+// These tests run the real main on a simulated machine. Their Cree is a placeholder that no speaker
+// has reviewed.
 import server/scenarios { CommandResult, run_command, start_command, write_file }
 
 const sample: [u8] = embed "../examples/glossary.csv"
+const spellings: [u8] = embed "../examples/spellings.csv"
 const to_roman = "translate g.csv --from english --to roman"
 
 fn with_tool(scene: fn()) {
   lesson = "start // go\n  say \"a\\\"\" (move (1) steps) times\r\n  set [b] to ()\n"
   scenarios.run(main, autostart: false, files: [("g.csv", sample), ("in", lesson)], scene)
 }
+
+// ---- Input, output and exit codes
 
 test "a lesson is translated from a file or from standard input" with scenarios {
   with_tool(() => {
@@ -28,6 +32,111 @@ test "a lesson that can't be translated prints only its problems, and exits with
       == CommandResult { exit_code: 1, stderr: "standard input:1: a ( has no )\n" }
   })
 }
+
+test "input that can't be used exits with 2" with scenarios {
+  with_tool(() => {
+    expect run_command("{to_roman} x")
+      == CommandResult { exit_code: 2, stderr: "lessons: \"x\": no such file or folder\n" }
+
+    stderr = "lessons: standard input isn't UTF-8 text. Save it again as UTF-8.\n"
+    expect run_command(to_roman, input: [0xe2, '\n']) == CommandResult { exit_code: 2, stderr }
+    expect run_command("translate g.csv in --from english --to french").exit_code == 2
+
+    write_file("g.csv", "english,roman,syllabics\na,b")
+    expect run_command("{to_roman} in") == CommandResult {
+      exit_code: 2,
+      stderr: "g.csv:2: this row has 2 cells, but the first row has 3\n",
+    }
+  })
+}
+
+test "a message doesn't pass a lesson's control characters to the terminal" with scenarios {
+  with_tool(() => {
+    stderr = "standard input:1: no english phrase matches \"\u{fffd}c\"\n"
+    expect run_command(to_roman, input: "\u{1b}c") == CommandResult { exit_code: 1, stderr }
+  })
+}
+
+test "a reader that goes away ends the tool with 141" with scenarios {
+  with_tool(() => {
+    process = start_command("{to_roman} in")
+    process.close_output()
+    expect process.wait_for_exit(1m) == 141
+  })
+}
+
+// ---- Reading a lesson's blocks
+
+test "a spreadsheet's export translates a lesson, whatever spaces its learner typed"
+    with scenarios {
+  with_tool(() => {
+    rows = [
+      "\u{feff}Syllabics;notes;English;Roman",
+      ";Looks;;",
+      `{count}ᐚᐤ {message} ᐃᑘ;"placeholder; not reviewed";say {message}, {count} times;`
+        + `{count}-wâw {message} itwê`,
+      "",
+      `{b} ᐅᐦᒋ {a};;{a} / {b};{b} ohci {a}`,
+    ]
+    write_file("g.csv", rows.join("\r\n") + "\r\n")
+    input = "((2) ᐅᐦᒋ [ᐚᐳᐢ  ᐅᐦᒋ])ᐚᐤ\u{202f}\"ᐃᑘ // ᐃᑘ\"ᐃᑘ// ᐃᑘ\n"
+    expect run_command("translate g.csv --from syllabics --to english", input: input.bytes)
+      == CommandResult { stdout: "say \"ᐃᑘ // ᐃᑘ\", ([ᐚᐳᐢ  ᐅᐦᒋ] / (2)) times// ᐃᑘ\n" }
+  })
+}
+
+test "accents tell phrases apart, however they're encoded" with scenarios {
+  with_tool(() => {
+    write_file("g.csv", "english\troman\tsyllabics\none\twâ\tᐘ\ntwo\twā\tᐊᐧ\nthree\twa\tᐗ\n")
+    input = "wa\u{304}\n\twa\u{302} // wa\u{302}\nw\u{ad}a\n"
+    expect run_command("translate g.csv --from roman --to syllabics", input: input.bytes)
+      == CommandResult { stdout: "ᐊᐧ\n\tᐘ // wa\u{302}\nᐗ\n" }
+  })
+}
+
+test "indentation and brackets are reported before any unknown phrase" with scenarios {
+  with_tool(() => {
+    stderr = "standard input:3: the indentation doesn't line up with any block above\n"
+      + "standard input:4: a [ has no ]\n"
+    expect run_command(to_roman, input: "hop\n  move (1) steps\n\tmove (2) steps\nmove [x steps\n")
+      == CommandResult { exit_code: 1, stderr }
+  })
+}
+
+test "a phrase that many rows share is refused with the first three" with scenarios {
+  with_tool(() => {
+    write_file(
+      "g.csv",
+      "english,roman,syllabics\na,TODO,ᐊ\nb,TODO,ᐱ\nc,TODO,ᒋ\nd,TODO,ᑎ\ne,TODO,ᐃ\n",
+    )
+    stderr = `standard input:1: the roman phrase "TODO" could mean glossary row 2 ("a", "ᐊ")`
+      + ` or row 3 ("b", "ᐱ") or row 4 ("c", "ᒋ") or 2 more, which the check command lists`
+      + "\n"
+    expect run_command(to_roman, input: "e\n") == CommandResult { exit_code: 1, stderr }
+  })
+}
+
+test "a hint from another wording tries roman before english" with scenarios {
+  with_tool(() => {
+    write_file("g.csv", "english,roman,syllabics\nmina,a,ᐊ\nand,mîna,ᒦᓇ\n")
+    stderr = "standard input:1: no syllabics phrase matches \"mina\"."
+      + " Did you mean the roman phrase \"mîna\"?\n"
+    expect run_command("translate g.csv --from syllabics --to english", input: "mina\n")
+      == CommandResult { exit_code: 1, stderr }
+  })
+}
+
+test "a phrase that only lacks a syllabics hyphen is refused with a hint" with scenarios {
+  with_tool(() => {
+    write_file("g.csv", "english,roman,syllabics\nstop,kâ-nakît,ᑳ᐀ᓇᑮᐟ\n")
+    stderr = "standard input:1: no syllabics phrase matches \"ᑳᓇᑮᐟ\"."
+      + " Did you mean the syllabics phrase \"ᑳ᐀ᓇᑮᐟ\"?\n"
+    expect run_command("translate g.csv --from syllabics --to english", input: "ᑳᓇᑮᐟ\n")
+      == CommandResult { exit_code: 1, stderr }
+  })
+}
+
+// ---- Soft line breaks
 
 test "a lesson with a soft line break is refused, and not left untranslated" with scenarios {
   (input, line, code) = each(
@@ -66,39 +175,7 @@ test "a soft line break is kept unless a [ comes later in the same name" with sc
   })
 }
 
-test "a phrase that only lacks a syllabics hyphen is refused with a hint" with scenarios {
-  with_tool(() => {
-    write_file("g.csv", "english,roman,syllabics\nstop,kâ-nakît,ᑳ᐀ᓇᑮᐟ\n")
-    stderr = "standard input:1: no syllabics phrase matches \"ᑳᓇᑮᐟ\"."
-      + " Did you mean the syllabics phrase \"ᑳ᐀ᓇᑮᐟ\"?\n"
-    expect run_command("translate g.csv --from syllabics --to english", input: "ᑳᓇᑮᐟ\n")
-      == CommandResult { exit_code: 1, stderr }
-  })
-}
-
-test "a message doesn't pass a lesson's control characters to the terminal" with scenarios {
-  with_tool(() => {
-    stderr = "standard input:1: no english phrase matches \"\u{fffd}c\"\n"
-    expect run_command(to_roman, input: "\u{1b}c") == CommandResult { exit_code: 1, stderr }
-  })
-}
-
-test "input that can't be used exits with 2" with scenarios {
-  with_tool(() => {
-    expect run_command("{to_roman} x")
-      == CommandResult { exit_code: 2, stderr: "lessons: \"x\": no such file or folder\n" }
-
-    stderr = "lessons: standard input isn't UTF-8 text. Save it again as UTF-8.\n"
-    expect run_command(to_roman, input: [0xe2, '\n']) == CommandResult { exit_code: 2, stderr }
-    expect run_command("translate g.csv in --from english --to french").exit_code == 2
-
-    write_file("g.csv", "english,roman,syllabics\na,b")
-    expect run_command("{to_roman} in") == CommandResult {
-      exit_code: 2,
-      stderr: "g.csv:2: this row has 2 cells, but the first row has 3\n",
-    }
-  })
-}
+// ---- Checking a glossary, and refusing a malformed one
 
 test "check lists a glossary's gaps, and exits with 1 if it has any" with scenarios {
   with_tool(() => {
@@ -142,9 +219,132 @@ test "a malformed row is named by its row, but invalid CSV by its line" with sce
   })
 }
 
-const spellings: [u8] = embed "../examples/spellings.csv"
+test "a stray comma is refused, and so are slashes that only look adjacent" with scenarios {
+  with_tool(() => {
+    rows = "wait, then go,pêho,ᐯᐦᐅ\nstop,nakî,ᓇᑮ\na /\u{200b}/ b,êkwa,ᐁᑿ\n"
+    write_file("g.csv", "english,roman,syllabics\n" + rows)
+    stderr = "g.csv:2: this row has 4 cells, but the first row has 3\n"
+      + "g.csv:4: the english phrase can't be used:"
+      + " it has // or ends with /, which could start a comment\n"
+    expect run_command("check g.csv") == CommandResult { exit_code: 2, stderr }
+  })
+}
 
-// The Cree here is a placeholder too.
+// ---- A glossary's titles
+
+test "a damaged first row is read with its own separator, to say what's wrong" with scenarios {
+  with_tool(() => {
+    write_file("g.csv", "\nenglish;roman;syllabics;\"notes\" to keep\nstop;nakî;ᓇᑮ;\n")
+    stderr = "g.csv:2: there's text after a cell's closing quote\n"
+    expect run_command("check g.csv") == CommandResult { exit_code: 2, stderr }
+  })
+}
+
+test "a second row of titles stops every command" with scenarios {
+  rows = each(
+    "english,roman,syllabics\nstart,mâcihtâ,ᒫᒋᐦᑖ\nenglish,syllabics,roman\nstop,ᓇᑮ,nakî\n",
+    "english,roman,syllabics,notes\nstart,mâcihtâ,ᒫᒋᐦᑖ,\"two\nlines\"\n"
+      + "\u{feff}English,syllabics,notes,Roman\nstop,ᓇᑮ,new,nakî\n",
+  )
+  with_tool(() => {
+    write_file("g.csv", rows)
+    stderr = "g.csv:3: this row names the columns again. Only the first row may have titles.\n"
+    expect run_command(to_roman, input: "stop\n") == CommandResult { exit_code: 2, stderr }
+    expect run_command("check g.csv") == CommandResult { exit_code: 2, stderr }
+  })
+}
+
+test "an invisible character in a title doesn't hide a phrase's second reading" with scenarios {
+  with_tool(() => {
+    titles = "english,roman,syllabics,roman\u{200b}:plain\n"
+    write_file("g.csv", titles + "stop,nakî,ᓇᑮ,naki\npause,naki,ᓇᑭ,\n")
+    message = `the roman phrase "naki" could mean glossary row 2 ("stop", "ᓇᑮ")`
+      + ` or row 3 ("pause", "ᓇᑭ")`
+    expect run_command("translate g.csv --from roman --to english", input: "naki\n")
+      == CommandResult { exit_code: 1, stderr: "standard input:1: {message}\n" }
+    expect run_command("check g.csv")
+      == CommandResult { exit_code: 1, stdout: "g.csv:2: {message}\n" }
+  })
+}
+
+test "any title may have invisible characters, but a misspelled one is for notes" with scenarios {
+  with_tool(() => {
+    titles = "Eng\u{ad}lish,roman\u{2060},syllabics,\u{feff} Ro\u{200b}man:plain,romn:old\n"
+    write_file("g.csv", titles + "start,mâcihtâ,ᒫᒋᐦᑖ,macihta,nakî\nstop,nakî,ᓇᑮ,,\n")
+    expect run_command("{to_roman}:plain", input: "start\n  stop\n")
+      == CommandResult { stdout: "macihta\n  nakî\n" }
+  })
+}
+
+test "a title's wording that has a direction mark counts as misspelled" with scenarios {
+  with_tool(() => {
+    write_file("g.csv", "english,roman,syllabics,roman\u{200e}:plain\nstop,nakî,ᓇᑮ,naki\n")
+    stderr = "lessons: the glossary has no column \"roman:plain\". It has no roman labels.\n"
+    expect run_command("{to_roman}:plain", input: "stop\n")
+      == CommandResult { exit_code: 2, stderr }
+  })
+}
+
+// ---- A spreadsheet's error values
+
+test "check lists a spreadsheet's error value as a missing translation" with scenarios {
+  with_tool(() => {
+    write_file(
+      "g.csv",
+      """
+        english,roman,syllabics
+        jump,kwâskohti,#N/A
+        move \{n} steps, #NAME?\u{200b} ,\{n} ᑕᐦᑯᐢᑫ
+        stop,nakî,TODO
+        start,mâcihtâ,#N/A
+
+        """,
+    )
+    stdout = """
+      g.csv:2: there's no syllabics phrase for glossary row 2 ("jump", "kwâskohti")
+      g.csv:3: there's no roman phrase for glossary row 3 ("move \{n} steps", "\{n} ᑕᐦᑯᐢᑫ")
+      g.csv:5: there's no syllabics phrase for glossary row 5 ("start", "mâcihtâ")
+
+      """
+    expect run_command("check g.csv") == CommandResult { exit_code: 1, stdout }
+  })
+}
+
+test "an error value is never a block's translation, but a learner may write one" with scenarios {
+  with_tool(() => {
+    write_file(
+      "g.csv",
+      """
+        english,roman,syllabics,roman:macrons,roman:plain
+        start,#REF!,ᒫᒋᐦᑖ,#VALUE!,macihta
+        move \{n} steps,\{n} tahkoskê,#DIV/0!,#ERROR!,
+        # of \{list},\{list} #,\{list} ᐊᑭᐦᑖ,,
+
+        """,
+    )
+    write_file("in", "start\n  move (# of [#N/A]) steps  // #REF!\n")
+    expect run_command("{to_roman}:macrons in")
+      == CommandResult { stdout: "macihta\n  ([#N/A] #) tahkoskê  // #REF!\n" }
+    expect run_command("translate g.csv --from roman --to english", input: "#REF!")
+      == CommandResult {
+        exit_code: 1,
+        stderr: "standard input:1: no roman phrase matches \"#REF!\"\n",
+      }
+  })
+}
+
+test "a lesson that needs a cell with an error value is refused" with scenarios {
+  with_tool(() => {
+    write_file("g.csv", "english,roman,syllabics\njump,kwâskohti,#N/A\n")
+    stderr = "standard input:1: there's no syllabics phrase for glossary row 2"
+      + " (\"jump\", \"kwâskohti\")\n"
+    expect run_command("translate g.csv --from english --to syllabics", input: "jump")
+      == CommandResult { exit_code: 1, stderr }
+  })
+}
+
+// ---- Several spellings
+
 const clashing = """
   english,roman,syllabics,roman:macrons,roman:plain
   stop,nakî,ᓇᑮ,nakī,naki
@@ -267,97 +467,7 @@ test "a labelled cell that has other slots makes the glossary malformed" with sc
   })
 }
 
-test "an invisible character in a title doesn't hide a phrase's second reading" with scenarios {
-  with_tool(() => {
-    titles = "english,roman,syllabics,roman\u{200b}:plain\n"
-    write_file("g.csv", titles + "stop,nakî,ᓇᑮ,naki\npause,naki,ᓇᑭ,\n")
-    message = `the roman phrase "naki" could mean glossary row 2 ("stop", "ᓇᑮ")`
-      + ` or row 3 ("pause", "ᓇᑭ")`
-    expect run_command("translate g.csv --from roman --to english", input: "naki\n")
-      == CommandResult { exit_code: 1, stderr: "standard input:1: {message}\n" }
-    expect run_command("check g.csv")
-      == CommandResult { exit_code: 1, stdout: "g.csv:2: {message}\n" }
-  })
-}
-
-test "any title may have invisible characters, but a misspelled one is for notes" with scenarios {
-  with_tool(() => {
-    titles = "Eng\u{ad}lish,roman\u{2060},syllabics,\u{feff} Ro\u{200b}man:plain,romn:old\n"
-    write_file("g.csv", titles + "start,mâcihtâ,ᒫᒋᐦᑖ,macihta,nakî\nstop,nakî,ᓇᑮ,,\n")
-    expect run_command("{to_roman}:plain", input: "start\n  stop\n")
-      == CommandResult { stdout: "macihta\n  nakî\n" }
-  })
-}
-
-test "check lists a spreadsheet's error value as a missing translation" with scenarios {
-  with_tool(() => {
-    write_file(
-      "g.csv",
-      """
-        english,roman,syllabics
-        jump,kwâskohti,#N/A
-        move \{n} steps, #NAME?\u{200b} ,\{n} ᑕᐦᑯᐢᑫ
-        stop,nakî,TODO
-        start,mâcihtâ,#N/A
-
-        """,
-    )
-    stdout = """
-      g.csv:2: there's no syllabics phrase for glossary row 2 ("jump", "kwâskohti")
-      g.csv:3: there's no roman phrase for glossary row 3 ("move \{n} steps", "\{n} ᑕᐦᑯᐢᑫ")
-      g.csv:5: there's no syllabics phrase for glossary row 5 ("start", "mâcihtâ")
-
-      """
-    expect run_command("check g.csv") == CommandResult { exit_code: 1, stdout }
-  })
-}
-
-test "an error value is never a block's translation, but a learner may write one" with scenarios {
-  with_tool(() => {
-    write_file(
-      "g.csv",
-      """
-        english,roman,syllabics,roman:macrons,roman:plain
-        start,#REF!,ᒫᒋᐦᑖ,#VALUE!,macihta
-        move \{n} steps,\{n} tahkoskê,#DIV/0!,#ERROR!,
-        # of \{list},\{list} #,\{list} ᐊᑭᐦᑖ,,
-
-        """,
-    )
-    write_file("in", "start\n  move (# of [#N/A]) steps  // #REF!\n")
-    expect run_command("{to_roman}:macrons in")
-      == CommandResult { stdout: "macihta\n  ([#N/A] #) tahkoskê  // #REF!\n" }
-    expect run_command("translate g.csv --from roman --to english", input: "#REF!")
-      == CommandResult {
-        exit_code: 1,
-        stderr: "standard input:1: no roman phrase matches \"#REF!\"\n",
-      }
-  })
-}
-
-test "a lesson that needs a cell with an error value is refused" with scenarios {
-  with_tool(() => {
-    write_file("g.csv", "english,roman,syllabics\njump,kwâskohti,#N/A\n")
-    stderr = "standard input:1: there's no syllabics phrase for glossary row 2"
-      + " (\"jump\", \"kwâskohti\")\n"
-    expect run_command("translate g.csv --from english --to syllabics", input: "jump")
-      == CommandResult { exit_code: 1, stderr }
-  })
-}
-
-test "a second row of titles stops every command" with scenarios {
-  rows = each(
-    "english,roman,syllabics\nstart,mâcihtâ,ᒫᒋᐦᑖ\nenglish,syllabics,roman\nstop,ᓇᑮ,nakî\n",
-    "english,roman,syllabics,notes\nstart,mâcihtâ,ᒫᒋᐦᑖ,\"two\nlines\"\n"
-      + "\u{feff}English,syllabics,notes,Roman\nstop,ᓇᑮ,new,nakî\n",
-  )
-  with_tool(() => {
-    write_file("g.csv", rows)
-    stderr = "g.csv:3: this row names the columns again. Only the first row may have titles.\n"
-    expect run_command(to_roman, input: "stop\n") == CommandResult { exit_code: 2, stderr }
-    expect run_command("check g.csv") == CommandResult { exit_code: 2, stderr }
-  })
-}
+// ---- Handouts
 
 const for_handouts = """
   english,roman,syllabics,roman:plain,notes
@@ -457,100 +567,5 @@ test "--show-original is in translate's help, and check doesn't take it" with sc
 
     checked = run_command("check g.csv --show-original")
     expect checked.exit_code == 2 and checked.stdout == ""
-  })
-}
-
-test "a reader that goes away ends the tool with 141" with scenarios {
-  with_tool(() => {
-    process = start_command("{to_roman} in")
-    process.close_output()
-    expect process.wait_for_exit(1m) == 141
-  })
-}
-
-test "a spreadsheet's export translates a lesson, whatever spaces its learner typed"
-    with scenarios {
-  with_tool(() => {
-    rows = [
-      "\u{feff}Syllabics;notes;English;Roman",
-      ";Looks;;",
-      `{count}ᐚᐤ {message} ᐃᑘ;"placeholder; not reviewed";say {message}, {count} times;`
-        + `{count}-wâw {message} itwê`,
-      "",
-      `{b} ᐅᐦᒋ {a};;{a} / {b};{b} ohci {a}`,
-    ]
-    write_file("g.csv", rows.join("\r\n") + "\r\n")
-    input = "((2) ᐅᐦᒋ [ᐚᐳᐢ  ᐅᐦᒋ])ᐚᐤ\u{202f}\"ᐃᑘ // ᐃᑘ\"ᐃᑘ// ᐃᑘ\n"
-    expect run_command("translate g.csv --from syllabics --to english", input: input.bytes)
-      == CommandResult { stdout: "say \"ᐃᑘ // ᐃᑘ\", ([ᐚᐳᐢ  ᐅᐦᒋ] / (2)) times// ᐃᑘ\n" }
-  })
-}
-
-test "accents tell phrases apart, however they're encoded" with scenarios {
-  with_tool(() => {
-    write_file("g.csv", "english\troman\tsyllabics\none\twâ\tᐘ\ntwo\twā\tᐊᐧ\nthree\twa\tᐗ\n")
-    input = "wa\u{304}\n\twa\u{302} // wa\u{302}\nw\u{ad}a\n"
-    expect run_command("translate g.csv --from roman --to syllabics", input: input.bytes)
-      == CommandResult { stdout: "ᐊᐧ\n\tᐘ // wa\u{302}\nᐗ\n" }
-  })
-}
-
-test "indentation and brackets are reported before any unknown phrase" with scenarios {
-  with_tool(() => {
-    stderr = "standard input:3: the indentation doesn't line up with any block above\n"
-      + "standard input:4: a [ has no ]\n"
-    expect run_command(to_roman, input: "hop\n  move (1) steps\n\tmove (2) steps\nmove [x steps\n")
-      == CommandResult { exit_code: 1, stderr }
-  })
-}
-
-test "a phrase that many rows share is refused with the first three" with scenarios {
-  with_tool(() => {
-    write_file(
-      "g.csv",
-      "english,roman,syllabics\na,TODO,ᐊ\nb,TODO,ᐱ\nc,TODO,ᒋ\nd,TODO,ᑎ\ne,TODO,ᐃ\n",
-    )
-    stderr = `standard input:1: the roman phrase "TODO" could mean glossary row 2 ("a", "ᐊ")`
-      + ` or row 3 ("b", "ᐱ") or row 4 ("c", "ᒋ") or 2 more, which the check command lists`
-      + "\n"
-    expect run_command(to_roman, input: "e\n") == CommandResult { exit_code: 1, stderr }
-  })
-}
-
-test "a hint from another wording tries roman before english" with scenarios {
-  with_tool(() => {
-    write_file("g.csv", "english,roman,syllabics\nmina,a,ᐊ\nand,mîna,ᒦᓇ\n")
-    stderr = "standard input:1: no syllabics phrase matches \"mina\"."
-      + " Did you mean the roman phrase \"mîna\"?\n"
-    expect run_command("translate g.csv --from syllabics --to english", input: "mina\n")
-      == CommandResult { exit_code: 1, stderr }
-  })
-}
-
-test "a stray comma is refused, and so are slashes that only look adjacent" with scenarios {
-  with_tool(() => {
-    rows = "wait, then go,pêho,ᐯᐦᐅ\nstop,nakî,ᓇᑮ\na /\u{200b}/ b,êkwa,ᐁᑿ\n"
-    write_file("g.csv", "english,roman,syllabics\n" + rows)
-    stderr = "g.csv:2: this row has 4 cells, but the first row has 3\n"
-      + "g.csv:4: the english phrase can't be used:"
-      + " it has // or ends with /, which could start a comment\n"
-    expect run_command("check g.csv") == CommandResult { exit_code: 2, stderr }
-  })
-}
-
-test "a damaged first row is read with its own separator, to say what's wrong" with scenarios {
-  with_tool(() => {
-    write_file("g.csv", "\nenglish;roman;syllabics;\"notes\" to keep\nstop;nakî;ᓇᑮ;\n")
-    stderr = "g.csv:2: there's text after a cell's closing quote\n"
-    expect run_command("check g.csv") == CommandResult { exit_code: 2, stderr }
-  })
-}
-
-test "a title's wording that has a direction mark counts as misspelled" with scenarios {
-  with_tool(() => {
-    write_file("g.csv", "english,roman,syllabics,roman\u{200e}:plain\nstop,nakî,ᓇᑮ,naki\n")
-    stderr = "lessons: the glossary has no column \"roman:plain\". It has no roman labels.\n"
-    expect run_command("{to_roman}:plain", input: "stop\n")
-      == CommandResult { exit_code: 2, stderr }
   })
 }
