@@ -1,6 +1,7 @@
 #!/bin/sh
 # Runs the built program, $PROGRAM, on input far larger and deeper than a class would write.
 set -eu
+. "$(dirname "$0")/helpers.sh"
 
 there_and_back() {
   "$PROGRAM" translate glossary.csv "$1" --from english --to syllabics > there
@@ -28,32 +29,25 @@ there_and_back long
 test "$(tail -n 1 there)" = '         ("â" ᐃᑑᑕ7 (99999)) ᐃᑑᑕ9999 [ᐚᐳᐢ] // do'
 
 # Every line is refused in the wrong wording, and each is reported.
-code=0
-"$PROGRAM" translate glossary.csv long --from roman --to english 2> errors || code=$?
-test "$code" = 1
-test "$(grep -c 'Did you mean the english phrase' errors)" = 100000
+expect_exit 1 "$PROGRAM" translate glossary.csv long --from roman --to english
+test "$(grep -c 'Did you mean the english phrase' err)" = 100000
 
 # The check prints every gap, in order, and names every block that shares a phrase.
 awk 'BEGIN { print "english,roman,syllabics"; for (i = 0; i < 10000; i++) print "do" i ",itôta," }' > gaps.csv
-code=0
-"$PROGRAM" check gaps.csv > gaps || code=$?
-test "$code" = 1
+expect_exit 1 "$PROGRAM" check gaps.csv
+mv out gaps
 test "$(wc -l < gaps)" -eq 10001
 test "$(grep 'no syllabics phrase' gaps | cut -d : -f 2)" = "$(seq 2 10001)"
 test "$(grep 'could mean' gaps | grep -o 'row [0-9]*' | cut -d ' ' -f 2)" = "$(seq 2 10001)"
 
 # Titles are found however far down they are, and error values in any number of rows.
 cat glossary.csv gaps.csv > joined.csv
-code=0
-"$PROGRAM" check joined.csv 2> errors || code=$?
-test "$code" = 2
-test "$(cat errors)" = 'joined.csv:10002: this row names the columns again. Only the first row may have titles.'
+expect_exit 2 "$PROGRAM" check joined.csv
+test "$(cat err)" = 'joined.csv:10002: this row names the columns again. Only the first row may have titles.'
 
 sed 's|,$|,#N/A|' gaps.csv > errors.csv
-code=0
-"$PROGRAM" check errors.csv > errors || code=$?
-test "$code" = 1
-sed 's|^errors|gaps|' errors | cmp gaps -
+expect_exit 1 "$PROGRAM" check errors.csv
+sed 's|^errors|gaps|' out | cmp gaps -
 
 # A name may have a million [ and then a million soft line breaks, but not the other way round.
 long_name() {
@@ -67,10 +61,8 @@ long_name() {
 long_name '[' '\013' > closed
 "$PROGRAM" translate glossary.csv closed --from english --to english | cmp closed -
 long_name '\013' '[' > unclosed
-code=0
-"$PROGRAM" translate glossary.csv unclosed --from english --to roman 2> errors || code=$?
-test "$code" = 1
-grep -q 'unclosed:1: this line has a soft line break' errors
+expect_exit 1 "$PROGRAM" translate glossary.csv unclosed --from english --to roman
+expect_text err 'unclosed:1: this line has a soft line break'
 
 # A number has no limit.
 awk 'BEGIN { printf "do1 (-1"; for (i = 0; i < 1000000; i++) printf ",000"; print ".25) to ()" }' > number
@@ -93,10 +85,8 @@ nested 1000 > deep
 there_and_back deep
 
 nested 100000 > too_deep
-code=0
-"$PROGRAM" translate glossary.csv too_deep --from english --to roman 2> errors || code=$?
-test "$code" = 1
-grep -q 'nested too deeply' errors
+expect_exit 1 "$PROGRAM" translate glossary.csv too_deep --from english --to roman
+expect_text err 'nested too deeply'
 
 # There may be any number of labelled columns. The second row repeats one phrase in all of them.
 awk 'BEGIN {
