@@ -3,7 +3,7 @@ import cli
 import io
 import printf
 import ./audit
-import ./columns { Column }
+import ./columns { Column, Wording }
 import ./glossary { Glossary }
 import ./glossary_file
 import ./handout
@@ -52,36 +52,16 @@ fn main() -> u8 {
 }
 
 fn translate(options: Translate) {
-  // All that's printed is the translation, in the direction that was asked for.
+  // All that's printed is the translation that was asked for, or its handout.
   claim if succeeds and not options.show_original {
     any translation.translate(loaded, from, to, lesson) returned translated {
-      from == options.from.wording
-        and to == options.to
-        and loaded.columns.has(options.from)
-        and loaded.columns.has(options.to)
-        and (any load_glossary(named) returned same {
-          identical(named, options.glossary) and identical(same, loaded)
-        })
-        and (any read_text(named) returned text {
-          text == lesson and identical(named, options.lesson?.file())
-        })
-        and io.printed() == translated.bytes
+      are_inputs(options, loaded, from, to, lesson) and io.printed() == translated.bytes
     }
   }
 
   claim if succeeds and options.show_original {
-    any handout.translate(loaded, from, to, lesson) returned translated {
-      from == options.from.wording
-        and to == options.to
-        and loaded.columns.has(options.from)
-        and loaded.columns.has(options.to)
-        and (any load_glossary(named) returned same {
-          identical(named, options.glossary) and identical(same, loaded)
-        })
-        and (any read_text(named) returned text {
-          text == lesson and identical(named, options.lesson?.file())
-        })
-        and io.printed() == translated.bytes
+    any handout.translate(loaded, from, to, lesson) returned shown {
+      are_inputs(options, loaded, from, to, lesson) and io.printed() == shown.bytes
     }
   }
 
@@ -114,6 +94,27 @@ fn translate(options: Translate) {
   }
 
   print(output)
+}
+
+// Whether these are the glossary and the lesson that were read from the files that the options
+// name, and the direction that they ask for, with labels that the glossary has.
+spec fn are_inputs(
+  options: Translate,
+  glossary: Glossary,
+  from: Wording,
+  to: Column,
+  lesson: Str,
+) -> Bool {
+  from == options.from.wording
+    and to == options.to
+    and glossary.columns.has(options.from)
+    and glossary.columns.has(options.to)
+    and (any load_glossary(named) returned loaded {
+      identical(named, options.glossary) and identical(loaded, glossary)
+    })
+    and any read_text(named) returned text {
+      text == lesson and identical(named, options.lesson?.file())
+    }
 }
 
 fn require_column(glossary: Glossary, column: Column) {
