@@ -154,7 +154,7 @@ pub fn parse(text: Str) -> Glossary {
   glossary
 }
 
-// Returns none unless this separator splits the first row into the columns that are needed.
+// Returns none unless this separator splits the first row so that it names each main column once.
 fn read_header(text: Str, separator: csv.Separator) -> Header? {
   claim if result is some(header) { is_header_of(header, text) }
 
@@ -162,11 +162,14 @@ fn read_header(text: Str, separator: csv.Separator) -> Header? {
   _ = reader.next() catch csv.ParseError(_) { return none }
 
   found = find_columns(reader.row)
-  for wording in Wording.all {
-    if found.count(placed => placed.column == Column { wording }) != 1 { return none }
-  }
+  if Wording.all.any(wording => times_named(found, wording) != 1) { return none }
 
   Header { separator, row: reader.row_number, titles: reader.row, columns: found }
+}
+
+// How many of a row's titles name this wording's main column.
+fn times_named(found: [PlacedColumn], wording: Wording) -> Int {
+  found.count(placed => placed.column == Column { wording })
 }
 
 fn find_columns(titles: [Text]) -> List<PlacedColumn> {
@@ -221,6 +224,14 @@ fn add_row(edit glossary: Glossary, header: Header, cells: [Text], row: Int) {
     }
   }
 
+  check_shape(header, cells, row)
+  entry = read_entry(header, cells, row)
+  if entry.spellings.is_empty() { return }
+  if not glossary.add(entry) { fail Refusal.at(row, different_slots(entry)) }
+}
+
+// Refuses a row whose cells may not be under the right titles.
+fn check_shape(header: Header, cells: [Text], row: Int) {
   // Another glossary was joined on here, and its rows may have their wordings in another order.
   if names_main_columns(cells) {
     fail Refusal.at(row, "this row names the columns again. Only the first row may have titles.")
@@ -230,6 +241,34 @@ fn add_row(edit glossary: Glossary, header: Header, cells: [Text], row: Int) {
   if cells.size != header.titles.size {
     found = cells.size.with_noun("cell", "cells")
     fail Refusal.at(row, "this row has {found}, but the first row has {header.titles.size}")
+  }
+}
+
+fn names_main_columns(cells: [Text]) -> Bool {
+  claim result == is_row_of_titles(cells)
+
+  found = find_columns(cells)
+  prove every wording: Wording {
+    every at, cell in cells {
+      if columns.names(cell, Column { wording }) {
+        found.has(PlacedColumn { at, column: Column { wording } })
+      }
+    }
+  }
+
+  prove every placed in found {
+    placed.at < cells.size and columns.names(cells[placed.at], placed.column)
+  }
+
+  Wording.all.all(wording => times_named(found, wording) > 0)
+}
+
+// The entry has no spellings if the row has no phrases.
+fn read_entry(header: Header, cells: [Text], row: Int) -> Entry {
+  claim if fails Refusal(refusal) { not refusal.problems.is_empty() }
+  claim if succeeds {
+    is_entry_for(result, header, cells)
+      and result.spellings.is_empty() == not has_phrases(header, cells)
   }
 
   var entry = Entry { row, spellings: [] }
@@ -246,17 +285,12 @@ fn add_row(edit glossary: Glossary, header: Header, cells: [Text], row: Int) {
     if parsed is some(phrase) { entry.spellings.push(Spelling { column, phrase }) }
   }
 
-  if entry.spellings.is_empty() { return }
-  if not glossary.add(entry) {
-    slots = entry.spellings.map(each => "{each.column} has {slot_list(each.phrase)}")
-    fail Refusal.at(row, "every wording needs the same slots, but {slots.join(", ")}")
-  }
+  entry
 }
 
-fn names_main_columns(cells: [Text]) -> Bool {
-  claim result == is_row_of_titles(cells)
-
-  Wording.all.all(wording => cells.any(cell => Column.from_title(cell) == Column { wording }))
+fn different_slots(entry: Entry) -> Text {
+  slots = entry.spellings.map(each => "{each.column} has {slot_list(each.phrase)}")
+  "every wording needs the same slots, but {slots.join(", ")}"
 }
 
 fn slot_list(phrase: Phrase) -> Text {
