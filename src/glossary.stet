@@ -153,6 +153,10 @@ pub fn Entry.first_spelling(self, wording: Wording) -> read Spelling? {
   @spellings.first_where(spelling => spelling.column.wording == wording)
 }
 
+// These are the first columns, since a file is refused unless it has just one for each wording.
+// There may be thousands of labelled ones, and a search of those for each message would be slow.
+pub fn Glossary.main_columns(self) -> [Column] { @columns.first_items(Wording.all.size) }
+
 // Returns none if no spelling in this wording has the key.
 pub fn Glossary.uses_of(self, wording: Wording, key: Key) -> read Uses? {
   claim are_uses_of(result, @entries, wording, key)

@@ -52,12 +52,15 @@ spec fn is_before(a: PlacedColumn, b: PlacedColumn) -> Bool {
   }
 }
 
+// True of every cell that the program could hold. A proof's text has no limit on its size, so a
+// spec has to ask this before it gives a cell to ordinary code, such as `blanks.trim`.
+spec fn fits_in_memory(cell: Str) -> Bool { cell.size <= Size.max_items() }
+
 // Whether the row's cells, read as titles, name all three main columns.
 spec fn is_row_of_titles(row: [Text]) -> Bool {
   every wording: Wording {
-    // Only a proof's text can be longer than this.
     any cell in row {
-      cell.size <= Size.max_items() and columns.names(cell, Column { wording })
+      fits_in_memory(cell) and columns.names(cell, Column { wording })
     }
   }
 }
@@ -65,8 +68,7 @@ spec fn is_row_of_titles(row: [Text]) -> Bool {
 // The row's cell at this place, unless it counts as empty.
 spec fn cell_at(row: [Text], at: Size) -> Str? {
   cell = try row.get(at)
-  if cell.size > Size.max_items() { return none }  // Only a proof's text can be this long.
-  if phrases.counts_as_empty(cell) { none } else { blanks.trim(cell) }
+  if not fits_in_memory(cell) or phrases.counts_as_empty(cell) { none } else { blanks.trim(cell) }
 }
 
 spec fn has_phrases(header: Header, row: [Text]) -> Bool {
@@ -201,6 +203,8 @@ fn check_labels(header: Header) {
   }
 }
 
+// `parse` takes the separator that reveals the titles, but here none did, so this has to guess.
+// With the wrong one, a valid row that has quotes would be reported as damaged CSV.
 fn why_no_header(text: Str) -> Refusal {
   var reader = csv.reader(text, csv.guess_separator(text))
   _ = reader.next() catch e { return Refusal.at(e.line, "{e.kind.message()}") }
@@ -256,8 +260,14 @@ fn names_main_columns(cells: [Text]) -> Bool {
     }
   }
 
-  prove every placed in found {
-    placed.at < cells.size and columns.names(cells[placed.at], placed.column)
+  prove every wording: Wording {
+    every placed in found {
+      if placed.column == Column { wording } {
+        cells.get(placed.at) is some(cell)
+          and fits_in_memory(cell)
+          and columns.names(cell, Column { wording })
+      }
+    }
   }
 
   Wording.all.all(wording => times_named(found, wording) > 0)

@@ -66,8 +66,7 @@ fn could_mean(glossary: Glossary, wording: Wording, words: [Text], ids: [EntryId
 // Names a block by its row, and by its first spelling in each wording that isn't in question.
 fn describe(glossary: Glossary, id: EntryId, in_question: Wording) -> Text {
   entry = glossary.entries[id]
-  main_columns = glossary.columns.first_items(Wording.all.size)
-  others = main_columns.filter_map(column => {
+  others = glossary.main_columns().filter_map(column => {
     if column.wording == in_question { return none }
     entry.first_spelling(column.wording).map(spelling => "\"{spelling.phrase.text()}\"")
   })

@@ -82,6 +82,9 @@ pub fn parse(cell: Str) -> Phrase? {
 
   if text.chars.any(c => c.is_unsafe_to_print()) { fail Mistake.control }
   if text.find_in(syntax.brackets) is not none { fail Mistake.bracket }
+
+  // `seen` also catches slashes with an invisible character between them. `text` is what's written
+  // into lessons, and is tested too because the proof doesn't know that `normalize` keeps a //.
   if text.contains(syntax.comment_mark) { fail Mistake.slash }
   if seen.contains(syntax.comment_mark) or seen.ends_with("/") { fail Mistake.slash }
   if syntax.is_number(seen) { fail Mistake.number }
