@@ -212,7 +212,9 @@ fn is_unambiguous(glossary: Glossary, spelling: Spelling) -> Bool {
     and used.has_one_reading
 }
 
-// Whatever can be translated can be translated back, and is the same block at each stage.
+// Whatever can be translated can be translated back, and is the same block at each stage. No proof
+// uses this, but `translation.there_and_back` doesn't cover it. That one is worded with `means`,
+// and relies on `print_checked`'s test at run time. This is about `read` and `write` alone.
 pub proof fn there_and_back(glossary: Glossary, from: Column, to: Column, form: Form) {
   claim if read(glossary, from.wording, form) returns block
       and write(glossary, to, block) returns there {

@@ -1,4 +1,5 @@
-// Says why a block couldn't be read or written.
+// Words the messages that draw on the glossary: why a block couldn't be read or written, what the
+// check found, and that a label is unknown.
 import unicode
 import ./blocks { Unreadable, Unwritable }
 import ./columns { Column, Wording }

@@ -73,10 +73,6 @@ spec fn names_stopped_lines(
 // Fails with a Refusal that lists each line that can't be translated.
 pub fn translate(glossary: Glossary, from: Wording, to: Column, lesson: Str) -> Text {
   claim if succeeds {
-    outline.parse(lesson) returns _ and outline.parse(result) returns _
-  }
-
-  claim if succeeds {
     outline.parse(lesson) returns source
       and outline.parse(result) returns target
       and outline.text_of(source) == lesson.bytes

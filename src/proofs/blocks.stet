@@ -1,4 +1,5 @@
-// The lemmas behind `there_and_back`.
+// Lemmas about `means`. The private ones serve `there_and_back` and the public ones, which are for
+// the proofs about whole lessons and handouts.
 part of blocks
 
 spec fn slots_of(glossary: Glossary, wording: Wording, form: Form, block: Block) -> [Text] {
