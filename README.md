@@ -1,13 +1,19 @@
 # Bilingual Block Lesson Translator
 
-`lessons` converts nested teaching programs between Cree syllabics, Roman spelling and English. It
-uses only the phrases in a teachers' glossary, moves each argument to where the other wording has
-its slot, and leaves the learner's names, strings and comments as they are.
+This program is for teachers who write programming lessons in Cree and English. A lesson is a list
+of instruction blocks, such as `move (10) steps`, and the teachers' glossary gives each block's phrase
+in Cree syllabics, Roman spelling and English.
+
+The command `lessons` translates a lesson from one of those three wordings into another. It uses only
+the glossary's phrases, moves each value to where the other wording has its slot, and leaves the
+learner's names, strings and comments as they are. It can also check a glossary for gaps.
 
 The Cree in examples/ is a placeholder that no speaker has reviewed. Use your own teachers' glossary.
 
-## Running it
-Build it with `stet release -o out/lessons`. Then translate a lesson, from a file or standard input:
+## Translating a lesson
+Open a terminal in this folder, and build the program once with `stet release -o out/lessons`. Then
+give it a glossary, a lesson and two wordings, which may be `syllabics`, `roman` or `english`. In these
+examples, you type what follows each `$`.
 
     $ cat examples/rabbit.txt
     // Wâpos the rabbit
@@ -25,15 +31,19 @@ Build it with `stet release -o out/lessons`. Then translate a lesson, from a fil
         (10) tahkoskê
         (2)-wâw "tânisi, start!" itwê
 
-List a glossary's missing translations, and its phrases that could be read in two ways:
+To save the translation, add `> roman.txt` to that command. If you name no lesson, the program reads
+one from standard input.
+
+The `check` command lists a glossary's missing translations, and its phrases that could be read in
+two ways:
 
     $ out/lessons check examples/glossary.csv
     examples/glossary.csv:8: there's no syllabics phrase for glossary row 8 ("jump", "kwâskohti")
     examples/glossary.csv:9: the syllabics phrase "ᓇᑮ" could mean glossary row 9 ("stop", "nakî") or row 10 ("pause", "nakî")
     examples/glossary.csv:9: the roman phrase "nakî" could mean glossary row 9 ("stop", "ᓇᑮ") or row 10 ("pause", "ᓇᑮ")
 
-A lesson that needs one of those, or has a phrase that isn't in the glossary, isn't translated, and
-the lines that stop it are listed. The program never changes a file.
+A lesson that needs one of those, or has a phrase that isn't in the glossary, isn't translated at
+all, and the lines that stop it are listed. The program never changes a file.
 
 | Exit code | Meaning |
 |-|-|
@@ -154,73 +164,35 @@ A comment can't have a soft line break, so this option also refuses a lesson tha
 or a string. Remove the break, or translate without the option.
 
 ## What's proved, and what's tested
-**Proved,** for any glossary and any lesson, in a run that doesn't crash:
-- **There and back.** A lesson that was translated is never refused on the way back, with or without
-  a label, however it mixed spellings. It then has the same blocks, nested in the same way, with each
-  argument in the slot of the same name. If it was spelled and spaced exactly as the way back writes
-  it, it comes back as the very same text. A handout comes back with the same blocks too, and keeps
-  its added lines.
-- **Handouts.** `--show-original` adds one line under each line that has a block, and no others. It's
-  a comment with that block just as it was typed, and ends as the original did. Taking out each added
-  line, with the line break before it, gives exactly the translation without the option. The only
-  extra reason to refuse a lesson with this option is a soft line break in a name or a string.
-- **Any spelling.** Retyping a lesson's blocks in other accepted spellings never changes its
-  translation.
-- **The learner's text.** Reading and printing a lesson lose no character. No part of a name, a
-  string or a comment is taken for a block's words, and a translation leaves all of them as they
-  were, along with its numbers and indentation.
-- **Numbers.** Once a line's brackets are accepted, whatever in parentheses is digits, with any
-  points and commas after an optional sign, is a number, however long it is. Nothing else is one.
-  A number or a blank is never taken for a block.
-- **Nothing is skipped.** All that's copied from outside a line's block is a comment, spaces and
-  invisible characters. A comment runs to the next LF or CR. A lesson that's translated has no soft
-  line break outside its names and strings, and none that has a `[` after it in the same name.
-- **The teachers' wording.** A translated block is spelled exactly as one of its own row's cells. That's
-  the one that was asked for if it has one reading, or else the wording's first that has.
-- **Reading the glossary.** Each row that has a phrase becomes one block. Each filled cell in a
-  wording's columns becomes one of its spellings, in the order given under "Several spellings". A
-  spelling has its cell's exact words and slots, apart from spaces and invisible characters around
-  the phrase, and how a slot's name was typed. A cell with only an error value counts as empty, and
-  no block has one as its phrase.
-- **Titles.** Two that differ only in invisible characters name the same column, or are both for notes.
-  A glossary is refused if a row below the first names all three main columns.
-- **No guessing.** A phrase is only read or written if exactly one block has it, with its slots in
-  just one order.
-- **Refusals,** without `--show-original`. Once its brackets, indentation and line breaks are
-  accepted, a lesson is refused only for lines that have an unknown phrase, a phrase with two
-  readings, or a block that has no spelling with one reading to be written in. All of those lines
-  are found, and no others, once each and in order.
-- **The check** finds every missing translation and every phrase with two readings, once each and in
-  order, and nothing else. If it finds nothing, no lesson is refused for either of those reasons.
-- **The commands.** `translate` prints the translation that was asked for and nothing else on standard
-  output, and no part of it if the lesson is refused. It only succeeds if the glossary has the labels
-  that were named. `check` looks at the glossary that was read, and only passes if it found nothing.
+A proof covers every glossary and every lesson, in any run that doesn't crash. A test only tries
+examples. Neither can tell whether the glossary's Cree is right, or lifts the limits under "What to
+watch for".
 
-**Checked on every run:** the translation's text is parsed again before it's printed, and the program
-crashes unless that gives the very lines that were meant. The proofs about a whole lesson rely on
-this check. That it never fails is only tested, with phrases of generated characters.
+**These rules are proved:**
+- A lesson or a handout that the program wrote can be translated back. You get the same blocks, with
+  each argument in the slot of the same name.
+- Each block is written with a phrase from its own row of the glossary, in the spelling that you asked
+  for if that has one reading. Which accepted spelling you typed never changes the translation.
+- A phrase that could be read in two ways is never read or written.
+- Names, strings, numbers, comments and indentation keep their exact characters, and no other words
+  are left untranslated.
+- Once a lesson's brackets, indentation and line breaks are accepted, only an unknown phrase, a missing
+  translation or a phrase with two readings can stop it. No part of a refused lesson's translation is
+  printed.
+- A handout is the translation with each block added below its line, just as it was typed.
+- In the columns whose titles are recognized, every phrase is read into its own row's block. A
+  glossary that has a second row of titles is refused.
+- The check finds every missing translation and every phrase with two readings, and nothing else.
 
-**Only tested,** since the proofs stop here:
-- Which spellings count as the same phrase, slot name or label, which cells are error values, and
-  what's left of a title without its invisible characters. The proofs take the program's word for it.
-- How indentation nests blocks, and just which brackets, indentation and glossaries are refused as
-  malformed. Likewise which lines are listed for a soft line break, and which break is named.
-- That `--show-original` leaves a refused lesson's messages as they are, and which characters an
-  added line drops from the indentation as invisible.
-- That the command prints a message for every refused line that was found, and adds no refusal of
-  its own to those above once it has read the files and found the labels.
-- The words of messages and hints, a glossary's row numbers, how the check's findings are printed,
-  reading the command line, which file is opened, and the exit codes.
+**One thing is checked on every run.** The program reads its translation again before printing it,
+and crashes unless it finds the lines that it meant to write. The proofs about whole lessons rely on
+that check. That it never fails is only tested.
 
-Generated glossaries and lessons are compared with a separate model. They vary in separators, column
-order, labelled columns, quoting, invisible characters in titles, error values, the words of each
-phrase, which spelling a learner types, and the characters of names, strings and comments. Nesting has
-a model of its own, and spelling, titles and layout are tried on each character up to U+FFFF.
-Invisible characters are tried at each place in sample titles, cells and a lesson, and soft line
-breaks in each part of a line. Row numbers are tried on generated sheets with empty rows and cells of
-several lines. Rows of titles, joined sheets, unclosed names and the hyphens in hints are generated too.
-
-A script takes 100,000 lines there and back with a glossary of 10,000 blocks, and does the same for a
-number of three million digits. It also respells a lesson with 20,000 labelled columns. Handouts are
-compared with the model too, and are tried with generated indentation and line endings, and on the
-script's 100,000 lines.
+**The rest is only tested,** with written and generated examples and with very large files. That
+includes:
+- which spellings count as the same phrase, slot name or label, which characters a title ignores, and
+  which cells are error values
+- how indentation nests blocks, and just which lessons and glossaries are refused as malformed
+- the messages and hints, the row numbers in them, and that each one is printed
+- how the command reads its options, opens your files and chooses its exit code, and that it adds no
+  refusal of its own
