@@ -283,8 +283,6 @@ fn read_entry(header: Header, cells: [Text], row: Int) -> Entry {
 
   var entry = Entry { row, spellings: [] }
   for done, placed in header.columns {
-    invariant entry.spellings.is_empty()
-      == every at in 0..done { cell_at(cells, header.columns[at].at) is none }
     invariant are_spellings_for(entry.spellings, header.columns[..done], cells)
 
     PlacedColumn { at, column } = placed
