@@ -179,7 +179,8 @@ watch for".
 - Once a lesson's brackets, indentation and line breaks are accepted, only an unknown phrase, a missing
   translation or a phrase with two readings can stop it. No part of a refused lesson's translation is
   printed.
-- A handout is the translation with each block added below its line, just as it was typed.
+- A handout is the translation with each block added below its line, just as it was typed. The only
+  extra reason to refuse one is a soft line break in a name or a string.
 - In the columns whose titles are recognized, every phrase is read into its own row's block. A
   glossary that has a second row of titles is refused.
 - The check finds every missing translation and every phrase with two readings, and nothing else.
