@@ -252,6 +252,8 @@ fn names_main_columns(cells: [Text]) -> Bool {
   claim result == is_row_of_titles(cells)
 
   found = find_columns(cells)
+
+  // Each main title among the cells is found, and each main column that's found has such a title.
   prove every wording: Wording {
     every at, cell in cells {
       if columns.names(cell, Column { wording }) {
